@@ -16,7 +16,8 @@ pub data Answer { id: Int, verdict: Verdict }
 // that the protocol rules out, after which nobody knows what the checker holds.
 pub type Outcome = taken | stale | nonsense
 
-pub type Trouble = rejected(message: Text)
+// A statement is `stuck` if the checker hung or died on it twice in a row.
+pub type Trouble = rejected(message: Text) | stuck(cause: Text)
 pub data Obstacle { text: Text, trouble: Trouble }
 
 pub data Pending { request: Request, is_canceled: Bool = false }
@@ -26,11 +27,15 @@ pub type Session {
   pub readonly statements: List<Text> = [],
   // What the checker has accepted, each on top of those before it.
   pub readonly accepted: List<Text> = [],
+  // How many of those the running checker holds. It's less than all of them after a restart.
+  pub readonly held: Size = 0,
   // The frontier: how many statements are marked checked.
   pub readonly checked: Size = 0,
   pub readonly pending: Pending? = none,
   // A statement that failed on top of exactly `accepted`.
   pub readonly obstacle: Obstacle? = none,
+  // The statements that a checker was lost on at their last try, by their place in the stack.
+  pub readonly suspects: Map<Int, Text> = Map(),
   pub readonly last_id: Int = 0,
 }
   // A statement is marked checked only if it and all before it match what the checker accepted.
@@ -40,7 +45,11 @@ pub type Session {
   claim if @checked < @statements.size and @checked < @accepted.size {
     @statements[@checked] != @accepted[@checked]
   }
-  claim if @pending is some(open) { open.request.id == @last_id and @obstacle is none }
+  claim @held <= @accepted.size
+  claim if @pending is some(open) { open.request.id == @last_id }
+  claim if @pending?.request.action is some(:check(text)) {
+    if @held < @accepted.size { @accepted[@held] == text } else { @obstacle is none }
+  }
 
 pub fn Session.new() -> Session {
   claim result.accepted.is_empty()
@@ -72,47 +81,56 @@ fn common_prefix(a: [Text], b: [Text]) -> Size {
 // Why the first unchecked statement can't be checked, if that's known.
 pub fn Session.trouble(self) -> Trouble? {
   obstacle = try @obstacle
-  if not @is_next(obstacle.text) { return none }
-  obstacle.trouble
+  if @checked < @accepted.size or @checked == @statements.size { return none }
+  if @statements[@checked] == obstacle.text { obstacle.trouble } else { none }
 }
 
-// Whether the files have this statement straight after all that the checker holds.
+// Whether the files have this statement straight after all that the running checker holds.
 pub fn Session.is_next(self, text: Str) -> Bool {
-  @checked == @accepted.size and @checked < @statements.size and @statements[@checked] == text
+  @held <= @checked and @held < @statements.size and @statements[@held] == text
+}
+
+// Whether a restarted checker has yet to reach the frontier.
+pub fn Session.is_restoring(self) -> Bool { @held < @checked }
+
+pub fn Session.has_work(self) -> Bool {
+  @is_restoring() or (@checked < @statements.size and @trouble() is none)
 }
 
 // Returns the request to send now. Nothing is undone until there's a different statement to put in
 // its place, so a file that's missing or unfinished for a while loses no work.
 pub fn Session.next_request(edit self) -> Request? {
   claim @statements == old @statements and @checked == old @checked
+  claim @accepted.size <= old @accepted.size and @accepted == (old @accepted)[..@accepted.size]
+
+  // The checker is only left idle at the frontier, when that's at the end or at a failure.
   claim (result is none)
     == (old @pending is not none
-      or @checked == @statements.size
-      or (old self).trouble() is not none)
+      or (old @held >= @checked
+        and (@checked == @statements.size or (old self).trouble() is not none)))
   claim match result {
     none => identical(self, old self)
     some(request) => @pending == Pending { request }
       and request.id > old @last_id
       and match request.action {
-        :check(text) => @accepted == old @accepted and @is_next(text)
+        // The checker holds exactly what comes before the statement in the files.
+        :check(text) => @held == old @held and @held <= @checked and @statements[@held] == text
         // The first statement to be undone really changed, and none before it did.
         :undo(keep) => keep < @statements.size
-          and keep < old @accepted.size
+          and keep < old @held
           and @statements[keep] != (old @accepted)[keep]
-          and @accepted == (old @accepted)[..keep]
+          and @held == keep
           and @checked == keep
       }
   }
 
-  if @pending is not none or @checked == @statements.size or @trouble() is not none { return none }
-
-  var action = Action.check(@statements[@checked])
-  if @accepted.size > @checked {
-    action = :undo(@checked)
-    @accepted.truncate(@checked)
+  if @pending is not none or not @has_work() { return none }
+  action: Action = if @held > @checked { :undo(@checked) } else { :check(@statements[@held]) }
+  if not @is_restoring() {
+    @forget_from(@checked)
+    @obstacle = none
   }
 
-  @obstacle = none
   @last_id += 1
   request = Request { id: @last_id, action }
   @pending = Pending { request }
@@ -124,12 +142,11 @@ pub fn Session.next_cancel(edit self) -> Int? {
   claim identical(self, Session { ..old self, pending: @pending })
   claim @pending?.request == old @pending?.request
 
-  edit open = @pending else return none
+  open = try @pending
   :check(text) = open.request.action else return none
-  if open.is_canceled or @checked == @statements.size { return none }
-  if @checked == @accepted.size and @statements[@checked] == text { return none }
-  open.is_canceled = true
-  open.request.id
+  if open.is_canceled or @is_next(text) or @checked == @statements.size { return none }
+  @pending = Pending { ..open, is_canceled: true }
+  @last_id
 }
 
 // The statement that an answer is about, if it answers an open check.
@@ -144,14 +161,19 @@ pub fn Session.receive(edit self, answer: Answer) -> Outcome {
 
   // Only an `ok` to the open check adds to what's accepted, and it adds the text that was sent.
   claim if answer.verdict is :ok and (old self).subject_of(answer) is some(text) {
-    @accepted == old @accepted + [text]
+    @held == old @held + 1
+      and @accepted[old @held] == text
+      and @accepted
+        == if old @held < old @accepted.size { old @accepted } else { old @accepted + [text] }
   } else {
-    @accepted == old @accepted
+    @held == old @held
+      and @accepted.size <= old @accepted.size
+      and @accepted == (old @accepted)[..@accepted.size]
   }
 
   // An answer about anything but the statement that's now next neither marks nor blames.
   claim if (old self).subject_of(answer) is some(text) and (old self).is_next(text) {
-    @checked == old @checked + (if answer.verdict is :ok { 1 } else { 0 })
+    if answer.verdict is :ok { @checked == max(old @checked, @held) }
   } else {
     @checked == old @checked and @trouble() == (old self).trouble()
   }
@@ -164,19 +186,65 @@ pub fn Session.receive(edit self, answer: Answer) -> Outcome {
     return :taken
   }
 
+  if answer.verdict is :canceled and not open.is_canceled { return :nonsense }
   is_current = @is_next(text)
+  @pending = none
   match answer.verdict {
     :ok => {
       // Even a replaced statement is on the checker's stack now, and will have to be undone.
-      @accepted.push(text)
-      if is_current { @checked += 1 }
+      if @held == @accepted.size {
+        @accepted.push(text)
+        if is_current { @checked += 1 }
+      }
+
+      @suspects.swap_remove(@held)
+      @held += 1
     }
-    :rejected(message) => if is_current {
-      @obstacle = Obstacle { text, trouble: :rejected(message) }
+    // Some checkers report being interrupted as an error, so a canceled check blames nothing.
+    :rejected(message) => if is_current and not open.is_canceled {
+      @block(Obstacle { text, trouble: :rejected(message) })
     }
-    :canceled => if not open.is_canceled { return :nonsense }
+    :canceled => {}
   }
 
-  @pending = none
   if is_current { :taken } else { :stale }
+}
+
+// Notes that the checker hung or died, so that the next requests bring a new one to the frontier.
+pub fn Session.lose_checker(edit self, cause: Str) {
+  claim @held == 0 and @pending is none and @statements == old @statements
+  claim @accepted.size <= old @accepted.size and @accepted == (old @accepted)[..@accepted.size]
+
+  // The frontier stays, unless a statement behind it has now lost two checkers.
+  claim @checked == old @checked
+    or (@checked == old @held and (old @suspects).has(@checked) and @trouble() == :stuck(cause))
+
+  if @pending.take() is some(open) and not open.is_canceled {
+    if open.request.action is :check(text) and @is_next(text) {
+      if @suspects.get(@held) == text {
+        @block(Obstacle { text, trouble: :stuck(cause) })
+      } else {
+        @suspects[@held] = text
+      }
+    }
+  }
+
+  @held = 0
+}
+
+// Stops the frontier at the running checker's, even if an earlier checker got further.
+fn Session.block(edit self, take obstacle: Obstacle) {
+  proved require @pending is none and @held <= @checked
+
+  @forget_from(@held)
+  @obstacle = obstacle
+}
+
+fn Session.forget_from(edit self, keep: Size) {
+  proved require @pending is none and keep <= @checked
+
+  @accepted.truncate(keep)
+  @held = min(@held, keep)
+  @checked = keep
+  @suspects.retain((place, _) => place <= keep)
 }

@@ -92,3 +92,140 @@ test "an answer with the wrong id is ignored, and an impossible one is reported"
   session.load(["b"])
   expect session.send() == :undo(0) and session.reply(:rejected("can't")) == :nonsense
 }
+
+test "a check that was canceled is tried again if its text comes back" {
+  var session = loaded(["a"])
+  _ = session.send()
+  session.load(["b"])
+  _ = session.next_cancel()
+  session.load(["a"])
+  _ = session.reply(:rejected("interrupted"))
+  expect session.agree() == [:check("a")]
+}
+
+fn lost_at_c() -> Session {
+  var session = loaded(["a", "b"])
+  _ = session.agree()
+  session.load(["a", "b", "c"])
+  _ = session.send()
+  session.lose_checker("hung")
+  session
+}
+
+test "a new checker is brought back to the frontier, and the old one's answer is ignored" {
+  var session = lost_at_c()
+  expect session.checked == 2 and session.is_restoring() and session.reply(:ok) == :stale
+  expect session.agree() == [:check("a"), :check("b"), :check("c")]
+}
+
+test "a statement that loses two checkers is stuck, and the third stops before it" {
+  var session = lost_at_c()
+  while session.send() != :check("c") { _ = session.reply(:ok) }
+  session.lose_checker("hung again")
+  expect session.trouble() == :stuck("hung again")
+  expect session.agree() == [:check("a"), :check("b")]
+  session.load(["a", "b", "d"])
+  expect session.agree() == [:check("d")]
+}
+
+test "an edit during a restore replays only what still stands" {
+  var session = lost_at_c()
+  session.load(["a", "x"])
+  expect session.agree() == [:check("a"), :check("x")] and session.checked == 2
+}
+
+test "a statement that the new checker rejects loses its mark" {
+  var session = lost_at_c()
+  _ = session.send()
+  _ = session.reply(:rejected("no"))
+  expect session.checked == 0 and session.trouble() == :rejected("no") and session.send() is none
+}
+
+table Word | text: Str {
+  a        | "a"
+  b        | "b"
+  wrong    | "wrong"
+  hang     | "hang"
+}
+
+type Event = save(List<Word>) | change(u8, Word) | answer | obey_cancel | crash
+
+// A checker with a stack of its own, and a record of every stack that it has had.
+type Model { stack: List<Text> = [], history: Set<List<Text>> = Set(), inbox: Request? = none }
+
+fn Model.answer(edit self, edit session: Session) {
+  request = @inbox.take() else return
+  var verdict = Verdict.ok
+  match request.action {
+    :check("hang") => return @crash(edit session)
+    :check("wrong") => verdict = :rejected("no")
+    :check(text) => {
+      @stack.push(text)
+      @history.add(@stack)
+    }
+    :undo(keep) => {
+      expect keep < @stack.size
+      @stack.truncate(keep)
+    }
+  }
+
+  expect session.receive(Answer { id: request.id, verdict }) != :nonsense
+}
+
+fn Model.crash(edit self, edit session: Session) {
+  @stack.clear()
+  @inbox = none
+  session.lose_checker("lost")
+}
+
+fn Model.take_request(edit self, edit session: Session) {
+  if session.next_request() is some(request) {
+    expect @inbox is none
+    @inbox = request
+  }
+
+  expect session.checked == 0 or @history.has(session.statements[..session.checked])
+}
+
+test "marks are only ever for stacks that a checker had, and it ends up at the frontier" (
+  events: List<Event>,
+) {
+  var session = Session.new(), checker = Model {}, crashes = 0
+  for event in events {
+    match event {
+      :save(words) => session.load(words.map(word => copy word.text))
+      :change(place, word) => {
+        var statements = session.statements
+        if place < statements.size {
+          statements[place] = word.text
+        } else {
+          statements.push(word.text)
+        }
+
+        session.load(statements)
+      }
+      :answer => checker.answer(edit session)
+      :obey_cancel => if session.next_cancel() is some(id) {
+        checker.inbox = none
+        expect session.receive(Answer { id, verdict: :canceled }) == :stale
+      }
+      :crash => {
+        crashes += 1
+        checker.crash(edit session)
+      }
+    }
+
+    checker.take_request(edit session)
+  }
+
+  while checker.inbox is not none {
+    checker.answer(edit session)
+    checker.take_request(edit session)
+  }
+
+  good =
+    session.statements.find_where(text => text is "wrong" | "hang") else session.statements.size
+  expect session.checked == good or (crashes >= 2 and session.trouble() == :stuck("lost"))
+  expect checker.stack.first_items(session.checked) == session.statements[..session.checked]
+  expect (session.trouble() is none) == (session.checked == session.statements.size)
+}
