@@ -1,18 +1,79 @@
 import cli
 import io
+import sockets
+import system
+import ./checker { Program }
 import ./stand_in
+import ./status_file { StatusFile }
+import ./watcher
 
 // Keeps a proof checker in step with files as they're edited.
 type UpToHere =
-  | stand_in  // be a checker of simple arithmetic, for demonstrations
+  | watch(files: Files, WatchOptions)  // check the files in this order, and again at each save
+  | stand_in                           // be a checker of simple arithmetic, for demonstrations
+
+data WatchOptions {
+  checker: cli.Setting?,  // the checker to run
+  arguments: List<Text>,  // an argument for the checker, which may be repeated
+  demo: Bool,             // run the stand-in checker
+  timeout: Timeout = 5m,  // how long the checker may take over one statement
+  state: cli.File?,       // where to keep the status file, in place of .uptohere
+}
+  where demo == (checker is none), "give either --checker or --demo",
+    not demo or arguments.is_empty(), "--arg needs --checker"
+
+type Files = List<cli.File> where it.size > 0
+type Timeout = Duration where it > 0s
 
 UpToHere is cli.Cli
 
-fn main() -> u8 {
-  command = cli.read<UpToHere>("uptohere") catch e { return cli.report(e) }
-  match command {
-    :stand_in => stand_in.serve() catch e { return io.report(1, "uptohere: {e}") }
+WatchOptions is cli.Cli {
+  checker as "--checker PROGRAM"
+  arguments as "--arg WORD"
+  timeout as "--timeout DURATION"
+  state as "--state FOLDER"
+}
+
+fn watch(files: [cli.File], options: WatchOptions) -> u8 {
+  folder: Path = if options.state is some(state) { state.path() } else { ".uptohere" }
+  for file in files {
+    // A file that can't be looked at is reported in the status instead.
+    is_status = io.is_same_file(file.path(), status_file.path_in(folder)) catch _ { false }
+    if is_status {
+      return io.report(2, "uptohere: the status would overwrite {file}")
+    }
+  }
+
+  opened = StatusFile.open(folder) catch e {
+    if e.reason is :busy {
+      return io.report(1, "uptohere: another watcher is using {folder}")
+    }
+
+    return io.report(1, "uptohere: {e}")
+  }
+
+  program: Program = if options.checker is some(name) {
+    :external(name, options.arguments)
+  } else {
+    :stand_in
+  }
+
+  watcher.run(watcher.Options { files, program, timeout: options.timeout }, opened) catch e {
+    return io.report(1, "uptohere: can't run {program.name()}: {system.unquoted_line(e.reason)}")
   }
 
   0
+}
+
+fn main() -> u8 {
+  command = cli.read<UpToHere>("uptohere") catch e { return cli.report(e) }
+  :watch(files, options) = command else {
+    stand_in.serve() catch e { return io.report(1, "uptohere: {e}") }
+    return 0
+  }
+
+  (exit_code, received) =
+    sockets.until_signal([:int, :term, :hup], checker.grace * 5, () => watch(files, options))
+  if received is some(signal) { Signals.exit_with_signal(signal) }
+  exit_code
 }

@@ -1,5 +1,25 @@
 // These tests run the real main on a simulated machine.
-import server/scenarios { becomes_true, consistently, start_command }
+import exec { Script }
+import server/scenarios {
+  HostProcess, becomes_true, consistently, read_file, run_command, set_disk_fault, start_command,
+  write_file,
+}
+
+// The stand-in is this same program, so it runs as another process on that machine.
+fn with_files(first: Str, second: Str, scene: fn()) {
+  files: [(Str, [u8])] = [("a.v", first), ("b.v", second)]
+  scenarios.run(main, autostart: false, files: files, other_programs: _ => main(), scene)
+}
+
+fn start_demo() -> HostProcess { start_command("watch --demo --timeout 1m a.v b.v") }
+
+fn status_text() -> Text { read_file(".uptohere/status") else "" }
+fn shows(lines: [Str]) -> Bool { lines.all(line => status_text().lines().has(line)) }
+
+fn expect_status(time: Duration, lines: [Str]) {
+  _ = becomes_true(time, () => shows(lines))
+  for line in lines { expect status_text().lines().has(line) }
+}
 
 test "the stand-in answers, takes its time and obeys a cancel" with scenarios {
   scenarios.run(main, autostart: false, () => {
@@ -26,5 +46,68 @@ test "the stand-in answers, takes its time and obeys a cancel" with scenarios {
       `{"id":3,"result":"rejected","message":"there aren't 2 statements"}`,
       `{"id":4,"result":"ok"}`,
     ]
+  })
+}
+
+test "the files are checked in order, and a signal clears the marks" with scenarios {
+  with_files("Let x = 2.\nThink 10000.", "Claim x = 2.", () => {
+    process = start_demo()
+    expect_status(1s, ["state: checking", "checked: 1 of 3", "frontier: a.v:1:10", "next: a.v:2:1"])
+    expect_status(11s, ["state: complete", "checked: 3 of 3"])
+    process.signal(:term)
+    expect process.wait_for_exit(3s) == 143 and status_text() == "state: stopped\n"
+  })
+}
+
+test "checking stops at a rejected statement" with scenarios {
+  with_files("Let x = 2.", "Claim x = 3. Claim x = 2.", () => {
+    process = start_demo()
+    expect_status(1s, ["state: rejected", "checked: 1 of 3", "reason: 2 isn't equal to 3"])
+    expect process.stderr() == "b.v:1:1: rejected: 2 isn't equal to 3\n"
+  })
+}
+
+test "a checker that hangs or dies is restarted and brought back to the frontier" with scenarios {
+  (statement, reason) =
+    each(("Hang.", "reason: it gave no answer in 60s"), ("Crash.", "reason: it exited with code 1"))
+  with_files("Let x = 2. Think 5000.", statement, () => {
+    _ = start_demo()
+    expect_status(70s, ["checked: 2 of 3", "restarts: 1", "restored: 1 of 2"])
+    expect_status(70s, [
+      "state: stuck",
+      "checked: 2 of 3",
+      reason,
+      "restarts: 2",
+      "restored: 1 of 2",
+    ])
+    expect becomes_true(6s, () => not status_text().contains("restored"))
+    expect consistently(3m, () => shows(["state: stuck", "restarts: 2"]))
+  })
+}
+
+test "chatter and answers to other requests mark nothing, and don't put off the deadline"
+    with scenarios {
+  with_files("one.", "", () => {
+    noise = "Welcome!\n" + `{"id":9,"result":"ok"}` + "\n"
+    Exec.register("prover", Script { steps: [:sleep(8s), :stdout(noise), :sleep(1h)] }, ["-q"])
+    _ = start_command("watch --checker prover --arg=-q --timeout 10s a.v")
+    expect_status(11s, ["checked: 0 of 1", "restarts: 1"])
+  })
+}
+
+test "a second watcher, a missing checker and bad options are refused" with scenarios {
+  with_files("Let x = 2.", "", () => {
+    _ = start_demo()
+    expect_status(1s, ["state: complete"])
+    second = run_command("watch --demo b.v")
+    expect second.exit_code == 1 and second.stderr.contains("another watcher")
+    expect shows(["checked: 1 of 1"])
+
+    Exec.only_scripts = true
+    missing = run_command("watch --checker nowhere --state other a.v")
+    expect missing.exit_code == 1 and missing.stderr.contains("can't run nowhere")
+    for arguments in ["a.v", "--demo", "--demo --checker x a.v", "--demo .uptohere/status"] {
+      expect run_command("watch {arguments}").exit_code == 2
+    }
   })
 }

@@ -9,6 +9,10 @@ pub type State = checking | complete | rejected | stuck | waiting
 // What's happening just past the frontier.
 pub data Summary { state: State, place: Text? = none, reason: Text? = none }
 
+pub fn Summary.headline(self) -> Text {
+  [@place, @state.name, @reason].filter_map(part => part).join(": ")
+}
+
 // With no watcher, the files may change unseen, so nothing is marked.
 pub const stopped: Str = "state: stopped\n"
 

@@ -1,0 +1,170 @@
+// The checker's process: starting it, timing its answers, and stopping it.
+import children
+import cli
+import exec
+import streams
+import system
+import ./protocol
+import ./session { Answer, Request }
+
+pub type Program = stand_in | external(name: cli.Setting, arguments: List<Text>)
+
+// After `lost`, nothing more comes from that process.
+pub type Event = answer(Answer) | lost(cause: Text)
+
+pub data CannotStart { reason: Text }
+
+// How long the checker has to clean up, between SIGTERM and SIGKILL.
+pub const grace = 1s
+
+// This keeps a checker that dies at once from being restarted in a tight loop.
+const restart_delay = 1s
+
+// A runaway checker mustn't fill memory with one endless line.
+const max_answer_bytes = 64 << 20
+
+// There's never more than one child, so it always has this key.
+const key = 0
+
+type Phase = off(until: MonotonicTime) | idle | busy(deadline: MonotonicTime) | stopping
+
+pub type Checker {
+  program: Program,
+  timeout: Duration,
+  phase: Phase = :off(MonotonicTime.distant_past()),
+  process: children.Children<Int>,
+  lines: streams.LineReader,
+  unread: List<u8> = [],
+}
+
+pub fn Program.name(self) -> Text {
+  match self {
+    :stand_in => "the stand-in, which is only for demonstrations"
+    :external(name, _) => name.text()
+  }
+}
+
+pub fn Checker.new(take program: Program, timeout: Duration) -> Checker {
+  process = children.Children<Int>.new(system.no_limit)
+  Checker { program, timeout, process, lines: answer_reader() }
+}
+
+fn answer_reader() -> streams.LineReader { streams.LineReader.new_fail_fast(max_answer_bytes) }
+
+// Whether a request can be sent now.
+pub fn Checker.is_ready(self) -> Bool {
+  match @phase {
+    :off(until) => Clock.monotonic() >= until
+    :idle => true
+    :busy(_) | :stopping => false
+  }
+}
+
+// When there's next something to do, if nothing happens before then.
+pub fn Checker.wake_time(self, has_work: Bool) -> MonotonicTime {
+  match @phase {
+    :off(until) if has_work => until
+    :busy(deadline) => deadline
+    :off(_) | :idle | :stopping => MonotonicTime.distant_future()
+  }
+}
+
+pub fn Checker.send(edit self, request: Request) {
+  require @phase is :off(_) | :idle
+
+  if @phase is :off(_) { @start() }
+  @write(protocol.request_line(request))
+  @phase = :busy(Clock.monotonic() + @timeout)
+}
+
+pub fn Checker.cancel(edit self, id: Int) { @write(protocol.cancel_line(id)) }
+
+// If the checker has closed its input, its exit or its deadline will report that.
+fn Checker.write(edit self, line: Str) { _ = @process.send(key, line) }
+
+// Stops the clock, once the open request has had its answer.
+pub fn Checker.rest(edit self) {
+  if @phase is :busy(_) { @phase = :idle }
+}
+
+fn Checker.start(edit self) {
+  command: Command = match @program {
+    :stand_in => "/proc/self/exe stand-in"
+    :external(name, arguments) => exec.any_program(name.setting(), arguments)
+  }
+
+  options = exec.Start {
+    input: :pipe,
+    output: :pipe,
+    error: :inherit,
+    // Whatever it starts, such as a solver, ends with it. That holds even if the watcher is killed.
+    group: :tree(0s),
+    input_permit: exec.any_input(),
+  }
+
+  started = exec.start(command, options)
+  if started is :not_runnable { fail CannotStart { reason: "it isn't a program" } }
+  if started is :failed(cause) { fail CannotStart { reason: "{cause}" } }
+  if not @process.add(key, started, stop: exec.StopOptions { grace }) {
+    panic("the last checker has exited before a new one starts")
+  }
+
+  @lines = answer_reader()
+  @unread.clear()
+}
+
+// Moves bytes until there may be an event. Canceling it loses nothing.
+pub fn Checker.wait(edit self) { @process.wait() }
+
+pub fn Checker.next_event(edit self) -> Event? {
+  loop {
+    if @phase is :idle | :busy(_) {
+      has_line = @lines.next_from_buffer(edit @unread, false) catch _ {
+        @give_up()
+        return :lost("it wrote a line of over 64 MiB")
+      }
+
+      if has_line {
+        if protocol.parse_answer(@lines.line()) is some(answer) { return :answer(answer) }
+        Log.line("the checker said: {@lines.line().utf8_lossy()}")
+        continue
+      }
+    }
+
+    match @process.next() else break {
+      :output(_, bytes) => if @phase is not :stopping { @unread.extend(bytes) }
+      :exited(_, result) => {
+        was_expected = @phase is :stopping
+        @phase = :off(Clock.monotonic() + restart_delay)
+        if not was_expected { return :lost(describe(result.status)) }
+      }
+      :error(_, _) | :writable(_) => {}
+    }
+  }
+
+  // This comes last, so that an answer that arrived while the watcher was held up still counts.
+  if @phase is :busy(deadline) and Clock.monotonic() >= deadline {
+    @give_up()
+    return :lost("it gave no answer in {@timeout}")
+  }
+
+  none
+}
+
+// Starts stopping the process, without waiting for it.
+pub fn Checker.give_up(edit self) {
+  @process.stop(key)
+  @phase = :stopping
+}
+
+pub fn Checker.shut_down(edit self) { @process.stop_all() }
+
+fn describe(status: exec.ExitStatus) -> Text {
+  match status {
+    :exited(code) => "it exited with code {code}"
+    :killed(signal) => "it was killed by signal {signal}"
+    :needs_terminal => "it needed the terminal"
+    :failed(cause) => "it failed: {cause}"
+    :not_runnable | :timed_out | :too_large | :canceled => "it was stopped"
+  }
+}

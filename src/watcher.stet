@@ -1,0 +1,119 @@
+// The event loop, which joins the files, the session, the checker and the status file.
+import cli
+import system
+import tasks
+import ./checker { Checker, Program }
+import ./document { File }
+import ./session { Session }
+import ./sources
+import ./status { Summary }
+import ./status_file { StatusFile }
+
+pub data Options { files: List<cli.File>, program: Program, timeout: Duration }
+
+// A fast checker would otherwise spend its time waiting for the status to be written.
+const status_interval = 50ms
+
+// How often to try again a status that couldn't be written, or was removed.
+const refresh_interval = 1s
+
+type Watcher {
+  files: List<File>,
+  session: Session,
+  checker: Checker,
+  checker_name: Text,
+  restarts: Int = 0,
+  status_file: StatusFile,
+  shown_at: MonotonicTime = MonotonicTime.distant_past(),
+  is_status_stale: Bool = true,
+  logged: Summary? = none,
+}
+
+// Runs until the task is canceled, or the checker can't be started.
+pub fn run(options: Options, take status_file: StatusFile) {
+  var watcher = Watcher {
+    files: options.files.map(file => sources.read(file)),
+    session: Session.new(),
+    checker: Checker.new(options.program, options.timeout),
+    checker_name: options.program.name(),
+    status_file,
+  }
+
+  watcher.session.load(document.texts(watcher.files))
+  watcher.keep_in_step() catch e {
+    watcher.stop()
+    if tasks.is_canceled() { return }
+    fail e
+  }
+
+  watcher.stop()
+}
+
+fn Watcher.stop(edit self) {
+  as_cleanup(() => @status_file.show(status.stopped))
+  @checker.shut_down()
+}
+
+fn Watcher.keep_in_step(edit self) {
+  while not tasks.is_canceled() {
+    @send_requests()
+    if Clock.monotonic() >= @status_time() { @show_status() }
+    @wait()
+    while @checker.next_event() is some(event) { @handle(event) }
+  }
+}
+
+fn Watcher.wait(edit self) {
+  wake_time = min(@status_time(), @checker.wake_time(@session.has_work()))
+  time_left = max(wake_time - Clock.monotonic(), 0s)
+  _ = tasks.race(() => @checker.wait(), () => tasks.sleep(time_left))
+}
+
+fn Watcher.send_requests(edit self) {
+  if @session.next_cancel() is some(id) { @checker.cancel(id) }
+  if @checker.is_ready() and @session.next_request() is some(request) {
+    if request.action is :undo(keep) {
+      Log.line("rewinding to {keep.with_noun("statement", "statements")}")
+    }
+
+    @checker.send(request)
+  }
+}
+
+fn Watcher.handle(edit self, event: checker.Event) {
+  @is_status_stale = true
+  match event {
+    :answer(answer) => {
+      if @session.receive(answer) is :nonsense {
+        @checker.give_up()
+        @lose_checker("its answer to request {answer.id} broke the protocol")
+      }
+
+      if @session.pending is none { @checker.rest() }
+    }
+    :lost(cause) => @lose_checker(cause)
+  }
+}
+
+fn Watcher.lose_checker(edit self, cause: Str) {
+  Log.line("lost the checker: {system.unquoted_line(cause)}")
+  @session.lose_checker(cause)
+  @restarts += 1
+}
+
+fn Watcher.status_time(self) -> MonotonicTime {
+  @shown_at + (if @is_status_stale { status_interval } else { refresh_interval })
+}
+
+fn Watcher.show_status(edit self) {
+  @status_file.show(status.render(@files, @session, @checker_name, @restarts))
+  @shown_at = Clock.monotonic()
+  @is_status_stale = false
+
+  summary = status.summarize(@files, @session)
+  if summary.state is not :checking and @logged != summary {
+    Log.line("{system.unquoted_line(summary.headline())}")
+  }
+
+  @logged = summary
+}
