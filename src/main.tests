@@ -1,5 +1,6 @@
 // These tests run the real main on a simulated machine.
 import exec { Script }
+import tasks
 import server/scenarios {
   HostProcess, becomes_true, consistently, read_file, run_command, set_disk_fault, start_command,
   write_file,
@@ -109,5 +110,149 @@ test "a second watcher, a missing checker and bad options are refused" with scen
     for arguments in ["a.v", "--demo", "--demo --checker x a.v", "--demo .uptohere/status"] {
       expect run_command("watch {arguments}").exit_code == 2
     }
+  })
+}
+
+test "a save rewinds to the first statement that changed" with scenarios {
+  with_files("Think 20000. Let x = 2.", "Claim x = 2.", () => {
+    process = start_demo()
+    expect_status(21s, ["state: complete"])
+    write_file("a.v", "Think 20000. Let x = 3.")
+    expect_status(200ms, ["state: rejected", "checked: 2 of 3", "reason: 3 isn't equal to 2"])
+    write_file("b.v", "Claim x = 3.")
+    expect_status(200ms, ["state: complete"])
+    expect process.stderr().lines().filter(line => line.starts_with("rewinding"))
+      == ["rewinding to before statement 2"]
+  })
+}
+
+test "editing a comment moves the frontier's position, and rewinds nothing" with scenarios {
+  with_files("Think 20000.", "Think 20000.", () => {
+    process = start_demo()
+    expect_status(30s, ["checked: 1 of 2"])
+    write_file("a.v", "(* Not finished. \nThink 20000.")
+    expect_status(200ms, ["state: waiting", "checked: 0 of 1"])
+    write_file("a.v", "(* Finished. *)\nThink (* hard *) 20000.")
+    expect_status(200ms, ["checked: 1 of 2", "frontier: a.v:2:23"])
+    expect_status(20s, ["state: complete"])
+    expect not process.stderr().contains("rewinding")
+  })
+}
+
+test "a save interrupts a busy checker" with scenarios {
+  with_files("Let x = 1.", "Think 50000.", () => {
+    _ = start_demo()
+    expect_status(1s, ["checked: 1 of 2"])
+    write_file("a.v", "Let x = 2. Claim x = 2.")
+    expect_status(200ms, ["checked: 2 of 3"])
+    expect not status_text().contains("restarts")
+  })
+}
+
+test "a late answer from a checker that ignores cancels marks nothing" with scenarios {
+  with_files("old.", "", () => {
+    steps: List<exec.ScriptStep> = [
+      :sleep(10s),
+      :stdout(`{"id":1,"result":"ok"}` + "\n"),
+      :read_until(`{"op":"undo","id":2,"keep":0}`),
+      :stdout(`{"id":2,"result":"ok"}` + "\n"),
+      :read_until(`{"op":"check","id":3,"text":"new."}`),
+      :sleep(10s),
+      :stdout(`{"id":3,"result":"ok"}` + "\n"),
+      :read_to_end,
+    ]
+    Exec.register("prover", Script { steps })
+    _ = start_command("watch --checker prover a.v")
+    expect_status(1s, ["state: checking"])
+    write_file("a.v", "new.")
+    expect consistently(18s, () => shows(["checked: 0 of 1"]))
+    expect_status(4s, ["state: complete"])
+  })
+}
+
+test "replacing a statement that hangs the checker lets it go on" with scenarios {
+  with_files("Let x = 1. Hang.", "", () => {
+    _ = start_demo()
+    expect_status(1s, ["checked: 1 of 2"])
+    write_file("a.v", "Let x = 1. Claim x = 1.")
+    expect_status(65s, ["state: complete", "restarts: 1"])
+  })
+}
+
+test "a file that goes missing and comes back loses no work" with scenarios {
+  with_files("Think 20000.", "Think 20000.", () => {
+    _ = start_demo()
+    expect_status(41s, ["state: complete"])
+    scenarios.remove_file("a.v")
+    expect_status(1s, ["state: waiting", "checked: 0 of 1", "next: a.v"])
+    write_file("a.v", "Think 20000.")
+    expect_status(1s, ["state: complete", "checked: 2 of 2"])
+  })
+}
+
+test "a full disk leaves no false marks, and the status comes back" with scenarios {
+  with_files("Let x = 1.", "", () => {
+    _ = start_demo()
+    expect_status(1s, ["state: complete"])
+    write_file("a.v", "Claim 1 = 2.")
+    set_disk_fault(:full)
+    expect becomes_true(1s, () => status_text() == "")
+    set_disk_fault(:ok)
+    expect_status(2s, ["state: rejected"])
+  })
+}
+
+table Line   | text: Str {
+  define_one | "Let x = 1."
+  define_two | "Let x = 2."
+  claim_one  | "Claim x = 1."
+  think      | "Think 300."
+  comment    | "(* A remark. *)"
+  crash      | "Crash."
+}
+
+type Draft = List<Line> where it.size <= 4
+data Edit { is_first: Bool, draft: Draft, pause: u8 }
+type Edits = List<Edit> where it.size <= 6
+
+// How many statements are right, from the top.
+fn right_count(lines: [Line]) -> Int {
+  var x: Int? = none, count = 0
+  for line in lines {
+    match line {
+      :define_one | :define_two if x is not none => break
+      :define_one => x = 1
+      :define_two => x = 2
+      :claim_one => if x != 1 { break }
+      :think => {}
+      :comment => continue
+      :crash => break
+    }
+
+    count += 1
+  }
+
+  count
+}
+
+test "whenever two authors save, the frontier ends up where a fresh check would put it" (
+  edits: Edits,
+) with scenarios {
+  set_time_limit(120s)
+  with_files("", "", () => {
+    _ = start_demo()
+    var first = List<Line>(), second = List<Line>()
+    for change in edits {
+      if change.is_first { first = change.draft } else { second = change.draft }
+      text = change.draft.map(line => line.text).join("\n")
+      write_file(if change.is_first { "a.v" } else { "b.v" }, text)
+      _ = tasks.sleep(Duration.from_ms(Int(change.pause) * 2))
+    }
+
+    _ = tasks.sleep(12s)
+    lines = first + second
+    total = lines.count(line => line is not :comment)
+    expect_status(0s, ["checked: {right_count(lines)} of {total}"])
+    expect shows(["state: complete"]) == (right_count(lines) == total)
   })
 }

@@ -1,10 +1,182 @@
-// Reads the proof's files.
+// Notices when the proof's files are saved, and reads each once its save is over.
+//
+// Each file has an inotify watch, which is set again before every read, since a save often puts a
+// new file at the name. Polling finds what that can't: a file that appears, a folder or a link
+// that's replaced, and a save from another machine.
 import cli
 import io
+import tasks
+import unix
 import ./document { File }
 
-pub fn read(source: cli.File) -> File {
-  File.parse(source.text(), io.read(source.path())) catch e {
-    File.unavailable(source.text(), "{e.reason}")
+// A save is often several steps, such as a rename, a write and a chmod.
+const settle_time = 50ms
+
+// A file that's open for writing may be half written. But a writer may never close it.
+const open_settle_time = 10s
+
+// After this long, what was read before a save can't stand for the file any more.
+const patience = 1s
+
+const poll_interval = 500ms
+
+// A change that hasn't been read yet. `is_open` is what the events suggest.
+data Save {
+  began: MonotonicTime,
+  last_change: MonotonicTime,
+  next_look: MonotonicTime,
+  is_open: Bool,
+}
+
+type Source {
+  name: cli.File,
+  watch_id: Int? = none,
+  // As it was just before the last read, or none if that failed.
+  stat: io.Stat? = none,
+  save: Save? = none,
+}
+
+pub type Sources {
+  pub readonly files: List<File>,
+  sources: List<Source>,
+  // This is none if the system has no inotify to spare, and then there's only polling.
+  watcher: unix.Watcher?,
+  next_poll: MonotonicTime = MonotonicTime.distant_past(),
+}
+
+pub fn Sources.open(names: [cli.File]) -> Sources {
+  watcher: unix.Watcher? = match Watch.open() {
+    :ok(opened) => opened
+    :failed(cause) => {
+      Log.line("saves will be found by polling, since files can't be watched: {cause}")
+      none
+    }
   }
+
+  // The first `refresh` reads every file that isn't open for writing.
+  now = Clock.monotonic()
+  save = Save { began: now, last_change: now - settle_time, next_look: now, is_open: false }
+  files = names.map(name => being_written(name))
+  Sources { files, sources: names.map(name => Source { name, save }), watcher }
+}
+
+fn being_written(name: cli.File) -> File { File.unavailable(name.text(), "it's being written") }
+
+// When `refresh` next has something to do, if no change comes before then.
+pub fn Sources.wake_time(self) -> MonotonicTime {
+  var earliest = @next_poll
+  for source in @sources {
+    if source.save is some(save) { earliest = min(earliest, save.next_look) }
+  }
+
+  earliest
+}
+
+// Waits for changes to pass to `note`. Canceling it loses nothing.
+pub fn Sources.wait(self) -> List<unix.Change> {
+  if @watcher is some(watcher) {
+    match Watch.read(watcher) {
+      :ok(changes) => return changes
+      :timed_out | :canceled => return []
+      :failed(_) | :malformed => {}  // Polling still works.
+    }
+  }
+
+  _ = tasks.sleep(forever)
+  []
+}
+
+pub fn Sources.note(edit self, changes: [unix.Change]) {
+  now = Clock.monotonic()
+  for change in changes {
+    for edit source in @sources {
+      if source.watch_id == change.id or change.kind is :events_lost {
+        source.note(change.kind, now)
+      }
+    }
+  }
+}
+
+fn Source.note(edit self, kind: unix.ChangeKind, now: MonotonicTime) {
+  is_open = match kind {
+    :written => true
+    :metadata_changed => @save?.is_open else false
+    else => false
+  }
+
+  // A stream of changes mustn't put off the look that marks the file as being written.
+  next_look = @save?.next_look else (now + settle_time)
+  @save = Save { began: @save?.began else now, last_change: now, next_look, is_open }
+}
+
+// Reads the files whose saves are over. Returns whether `files` changed.
+pub fn Sources.refresh(edit self) -> Bool {
+  now = Clock.monotonic()
+  if now >= @next_poll { @poll(now) }
+
+  var has_changed = false
+  for index, edit source in @sources {
+    save = source.save else continue
+    if now < save.next_look { continue }
+
+    // The watch begins before the read, so that no write can come unseen between the two.
+    if @watcher is some(watcher) { source.watch(watcher) }
+    file = source.read_if_saved(save, now) else {
+      source.save = Save { ..save, next_look: now + settle_time }
+      if now - save.began < patience { continue }
+      being_written(source.name)
+    }
+
+    if file != @files[index] {
+      @files[index] = file
+      has_changed = true
+    }
+  }
+
+  has_changed
+}
+
+fn Sources.poll(edit self, now: MonotonicTime) {
+  @next_poll = now + poll_interval
+  for edit source in @sources {
+    if source.save is not none { continue }
+
+    // A failure is reported by the read, which is tried again at every poll until it works.
+    if source.stat is none or source.stat != (io.stat(source.name.path()) catch _ { none }) {
+      source.note(:created, now)
+    }
+  }
+}
+
+fn Source.watch(edit self, watcher: unix.Watcher) {
+  // If this fails, as for a missing file, polling takes over.
+  @watch_id = if Watch.add(watcher, @name.path()) is :ok(id) { id } else { none }
+}
+
+// Returns none if the save is still going on.
+fn Source.read_if_saved(edit self, save: Save, now: MonotonicTime) -> File? {
+  quiet_time = now - save.last_change
+  if quiet_time < settle_time { return none }
+
+  path = @name.path()
+  @stat = none
+  file = {
+    before = io.stat(path) else fail io.error(path, :missing)
+
+    // Reading a named pipe could wait forever.
+    if before.kind is not :file { fail io.error(path, :not_file) }
+    if quiet_time < open_settle_time and (io.is_open_for_writing(path) else save.is_open) {
+      return none
+    }
+
+    contents = io.read(path)
+    if io.stat(path) != before { return none }
+    @stat = before
+    File.parse(@name.text(), contents)
+  } catch e {
+    File.unavailable(@name.text(), "{e.reason}")
+  }
+
+  @save = none
+  file
 }

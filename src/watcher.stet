@@ -3,9 +3,9 @@ import cli
 import system
 import tasks
 import ./checker { Checker, Program }
-import ./document { File }
+import ./document
 import ./session { Session }
-import ./sources
+import ./sources { Sources }
 import ./status { Summary }
 import ./status_file { StatusFile }
 
@@ -18,7 +18,7 @@ const status_interval = 50ms
 const refresh_interval = 1s
 
 type Watcher {
-  files: List<File>,
+  sources: Sources,
   session: Session,
   checker: Checker,
   checker_name: Text,
@@ -32,14 +32,13 @@ type Watcher {
 // Runs until the task is canceled, or the checker can't be started.
 pub fn run(options: Options, take status_file: StatusFile) {
   var watcher = Watcher {
-    files: options.files.map(file => sources.read(file)),
+    sources: Sources.open(options.files),
     session: Session.new(),
     checker: Checker.new(options.program, options.timeout),
     checker_name: options.program.name(),
     status_file,
   }
 
-  watcher.session.load(document.texts(watcher.files))
   watcher.keep_in_step() catch e {
     watcher.stop()
     if tasks.is_canceled() { return }
@@ -56,6 +55,7 @@ fn Watcher.stop(edit self) {
 
 fn Watcher.keep_in_step(edit self) {
   while not tasks.is_canceled() {
+    if @sources.refresh() { @load() }
     @send_requests()
     if Clock.monotonic() >= @status_time() { @show_status() }
     @wait()
@@ -63,18 +63,25 @@ fn Watcher.keep_in_step(edit self) {
   }
 }
 
+// Marks on text that has changed are taken back at once.
+fn Watcher.load(edit self) {
+  @session.load(document.texts(@sources.files))
+  @show_status()
+}
+
 fn Watcher.wait(edit self) {
-  wake_time = min(@status_time(), @checker.wake_time(@session.has_work()))
+  checker_time = @checker.wake_time(@session.has_work())
+  wake_time = min(min(@status_time(), @sources.wake_time()), checker_time)
   time_left = max(wake_time - Clock.monotonic(), 0s)
-  _ = tasks.race(() => @checker.wait(), () => tasks.sleep(time_left))
+  (_, changes) =
+    tasks.race(() => @checker.wait(), () => tasks.limit_waits(time_left, () => @sources.wait()))
+  @sources.note(changes)
 }
 
 fn Watcher.send_requests(edit self) {
   if @session.next_cancel() is some(id) { @checker.cancel(id) }
   if @checker.is_ready() and @session.next_request() is some(request) {
-    if request.action is :undo(keep) {
-      Log.line("rewinding to {keep.with_noun("statement", "statements")}")
-    }
+    if request.action is :undo(keep) { Log.line("rewinding to before statement {keep + 1}") }
 
     @checker.send(request)
   }
@@ -106,11 +113,11 @@ fn Watcher.status_time(self) -> MonotonicTime {
 }
 
 fn Watcher.show_status(edit self) {
-  @status_file.show(status.render(@files, @session, @checker_name, @restarts))
+  @status_file.show(status.render(@sources.files, @session, @checker_name, @restarts))
   @shown_at = Clock.monotonic()
   @is_status_stale = false
 
-  summary = status.summarize(@files, @session)
+  summary = status.summarize(@sources.files, @session)
   if summary.state is not :checking and @logged != summary {
     Log.line("{system.unquoted_line(summary.headline())}")
   }
