@@ -14,7 +14,7 @@ type UpToHere =
 
 data WatchOptions {
   checker: cli.Setting?,  // the checker to run
-  arguments: List<Text>,  // an argument for the checker, which may be repeated
+  arguments: List<Text>,  // an argument for the checker
   demo: Bool,             // run the stand-in checker
   timeout: Timeout = 5m,  // how long the checker may take over one statement
   state: cli.File?,       // where to keep the status file, in place of .uptohere

@@ -256,3 +256,10 @@ test "whenever two authors save, the frontier ends up where a fresh check would 
     expect shows(["state: complete"]) == (right_count(lines) == total)
   })
 }
+
+test "a folder in place of a file is called that" with scenarios {
+  with_files("", "", () => {
+    _ = start_command("watch --demo .uptohere")
+    expect_status(1s, ["state: waiting", "reason: it's a folder"])
+  })
+}

@@ -163,6 +163,8 @@ fn Source.read_if_saved(edit self, save: Save, now: MonotonicTime) -> File? {
   file = {
     before = io.stat(path) else fail io.error(path, :missing)
 
+    if before.kind is :folder { fail io.error(path, :is_folder) }
+
     // Reading a named pipe could wait forever.
     if before.kind is not :file { fail io.error(path, :not_file) }
     if quiet_time < open_settle_time and (io.is_open_for_writing(path) else save.is_open) {
