@@ -263,3 +263,26 @@ test "a folder in place of a file is called that" with scenarios {
     expect_status(1s, ["state: waiting", "reason: it's a folder"])
   })
 }
+
+test "a checker that can't undo is replaced by one that starts afresh" with scenarios {
+  with_files("old.", "", () => {
+    refuses: List<exec.ScriptStep> = [
+      :stdout(`{"id":1,"result":"ok"}` + "\n"),
+      :read_until(`"undo"`),
+      :stdout(`{"id":2,"result":"rejected"}` + "\n"),
+      :sleep(1h),
+    ]
+    agrees: List<exec.ScriptStep> = [
+      :read_until(`{"op":"check","id":3,"text":"new."}`),
+      :stdout(`{"id":3,"result":"ok"}` + "\n"),
+      :sleep(1h),
+    ]
+    Exec.register_once("prover", Script { steps: refuses })
+    Exec.register_once("prover", Script { steps: agrees })
+    _ = start_command("watch --checker prover a.v")
+    expect_status(1s, ["state: complete"])
+    write_file("a.v", "new.")
+    expect_status(500ms, ["checked: 0 of 1", "restarts: 1"])
+    expect_status(3s, ["state: complete", "restarts: 1"])
+  })
+}
