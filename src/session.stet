@@ -189,6 +189,9 @@ pub fn Session.receive(edit self, answer: Answer) -> Outcome {
   if answer.verdict is :canceled and not open.is_canceled { return :nonsense }
   is_current = @is_next(text)
   @pending = none
+
+  // Whatever the answer is, the losses here are no longer in a row.
+  @suspects.swap_remove(@held)
   match answer.verdict {
     :ok => {
       // Even a replaced statement is on the checker's stack now, and will have to be undone.
@@ -197,7 +200,6 @@ pub fn Session.receive(edit self, answer: Answer) -> Outcome {
         if is_current { @checked += 1 }
       }
 
-      @suspects.swap_remove(@held)
       @held += 1
     }
     // Some checkers report being interrupted as an error, so a canceled check blames nothing.

@@ -141,6 +141,58 @@ test "a statement that the new checker rejects loses its mark" {
   expect session.checked == 0 and session.trouble() == :rejected("no") and session.send() is none
 }
 
+// Loses the checker on the first statement that it's asked for.
+fn Session.lose_on(edit self, text: Str) {
+  expect @send() == :check(text)
+  @lose_checker("hung")
+}
+
+test "two losses with an acceptance between them aren't in a row" {
+  var session = loaded(["a"])
+  session.lose_on("a")
+  expect session.agree() == [:check("a")]
+  session.lose_checker("killed while idle")
+  session.lose_on("a")
+  expect session.trouble() is none and session.checked == 1
+  session.lose_on("a")
+  expect session.trouble() == :stuck("hung") and session.checked == 0
+}
+
+test "two losses with a rejection between them aren't in a row" {
+  var session = loaded(["a"])
+  session.lose_on("a")
+  for text in ["a", "b"] {
+    session.load([text])
+    expect session.send() == :check(text) and session.reply(:rejected("no")) == :taken
+  }
+
+  session.load(["a"])
+  session.lose_on("a")
+  expect session.trouble() is none
+}
+
+test "a loss during a canceled check isn't one of its tries" {
+  var session = loaded(["a"])
+  _ = session.send()
+  session.load(["b"])
+  expect session.next_cancel() == 1
+  session.load(["a"])
+  session.lose_checker("it died of the cancel")
+  session.lose_on("a")
+  expect session.trouble() is none
+  session.lose_on("a")
+  expect session.trouble() == :stuck("hung")
+}
+
+test "a statement gets both tries again once one before it has changed" {
+  var session = lost_at_c()
+  session.load(["x", "b"])
+  _ = session.agree()
+  session.load(["x", "b", "c"])
+  session.lose_on("c")
+  expect session.trouble() is none
+}
+
 table Word | text: Str {
   a        | "a"
   b        | "b"
