@@ -52,7 +52,7 @@ pub type Session {
   }
 
 pub fn Session.new() -> Session {
-  claim result.accepted.is_empty()
+  claim result.accepted.is_empty() and result.obstacle is none and result.suspects.is_empty()
 
   Session {}
 }
@@ -80,13 +80,26 @@ fn common_prefix(a: [Text], b: [Text]) -> Size {
 
 // Why the first unchecked statement can't be checked, if that's known.
 pub fn Session.trouble(self) -> Trouble? {
+  // A failure is shown just when the files have that statement, after the same ones as it had then.
+  claim result
+    == if @obstacle is some(failed) and (@accepted + [failed.text]).is_prefix_of(@statements) {
+      failed.trouble
+    } else {
+      none
+    }
+
   obstacle = try @obstacle
   if @checked < @accepted.size or @checked == @statements.size { return none }
   if @statements[@checked] == obstacle.text { obstacle.trouble } else { none }
 }
 
+// What the running checker would hold if it accepted this statement.
+pub spec fn Session.stack_with(self, text: Text) -> [Text] { @accepted[..@held] + [text] }
+
 // Whether the files have this statement straight after all that the running checker holds.
-pub fn Session.is_next(self, text: Str) -> Bool {
+pub fn Session.is_next(self, text: Text) -> Bool {
+  claim result == @stack_with(text).is_prefix_of(@statements)
+
   @held <= @checked and @held < @statements.size and @statements[@held] == text
 }
 
@@ -94,6 +107,10 @@ pub fn Session.is_next(self, text: Str) -> Bool {
 pub fn Session.is_restoring(self) -> Bool { @held < @checked }
 
 pub fn Session.has_work(self) -> Bool {
+  // The checker is only left idle at the frontier, when that's at the end or at a failure.
+  claim result
+    == not (@held >= @checked and (@checked == @statements.size or @trouble() is not none))
+
   @is_restoring() or (@checked < @statements.size and @trouble() is none)
 }
 
@@ -103,11 +120,7 @@ pub fn Session.next_request(edit self) -> Request? {
   claim @statements == old @statements and @checked == old @checked
   claim @accepted.size <= old @accepted.size and @accepted == (old @accepted)[..@accepted.size]
 
-  // The checker is only left idle at the frontier, when that's at the end or at a failure.
-  claim (result is none)
-    == (old @pending is not none
-      or (old @held >= @checked
-        and (@checked == @statements.size or (old self).trouble() is not none)))
+  claim (result is none) == (old @pending is not none or not (old self).has_work())
   claim match result {
     none => identical(self, old self)
     some(request) => @pending == Pending { request }
@@ -124,6 +137,17 @@ pub fn Session.next_request(edit self) -> Request? {
       }
   }
 
+  // A failure is remembered through a restore, and so is a loss until an earlier statement changes.
+  claim @trouble() == (old self).trouble()
+  claim every place: Int {
+    @suspects.get(place)
+      == if result is none or old @held < @checked or place <= @checked {
+        (old @suspects).get(place)
+      } else {
+        none
+      }
+  }
+
   if @pending is not none or not @has_work() { return none }
   action: Action = if @held > @checked { :undo(@checked) } else { :check(@statements[@held]) }
   if not @is_restoring() {
@@ -137,10 +161,29 @@ pub fn Session.next_request(edit self) -> Request? {
   request
 }
 
+// The statement that the checker is working on, unless it has been told to stop.
+pub spec fn Session.wanted_check(self) -> Text? {
+  open = try @pending
+  :check(text) = open.request.action else return none
+  if open.is_canceled { none } else { text }
+}
+
+// Whether the two have different statements at some place. One that only stops short doesn't.
+pub spec fn conflict(a: [Text], b: [Text]) -> Bool {
+  not a.is_prefix_of(b) and not b.is_prefix_of(a)
+}
+
 // Returns the id of a check that an edit has made pointless, once.
 pub fn Session.next_cancel(edit self) -> Int? {
   claim identical(self, Session { ..old self, pending: @pending })
   claim @pending?.request == old @pending?.request
+
+  // A check is canceled just when its statement, or one before it, has been replaced.
+  claim if (old self).wanted_check() is some(text) and conflict(@stack_with(text), @statements) {
+    result == @pending?.request.id and @pending?.is_canceled == true
+  } else {
+    result is none and @pending == old @pending
+  }
 
   open = try @pending
   :check(text) = open.request.action else return none
@@ -154,6 +197,15 @@ pub spec fn Session.subject_of(self, answer: Answer) -> Text? {
   open = try @pending
   :check(text) = open.request.action else return none
   if open.request.id == answer.id { text } else { none }
+}
+
+// Whether the protocol lets a checker give this answer.
+pub spec fn Pending.allows(self, verdict: Verdict) -> Bool {
+  match verdict {
+    :ok => true
+    :rejected(_) => @request.action is :check(_)
+    :canceled => @request.action is :check(_) and @is_canceled
+  }
 }
 
 pub fn Session.receive(edit self, answer: Answer) -> Outcome {
@@ -173,9 +225,43 @@ pub fn Session.receive(edit self, answer: Answer) -> Outcome {
 
   // An answer about anything but the statement that's now next neither marks nor blames.
   claim if (old self).subject_of(answer) is some(text) and (old self).is_next(text) {
-    if answer.verdict is :ok { @checked == max(old @checked, @held) }
+    match answer.verdict {
+      :ok => @checked == max(old @checked, @held) and @obstacle == old @obstacle
+      // A rejection is shown, in the checker's words and at the statement that it's about.
+      :rejected(message) if (old self).wanted_check() is not none => {
+        @checked == @held and @trouble() == :rejected(message)
+      }
+      :rejected(_) | :canceled => @checked == old @checked and @obstacle == old @obstacle
+    }
   } else {
     @checked == old @checked and @trouble() == (old self).trouble()
+  }
+
+  // Nor does it blame a statement that comes back later, or lose anything that was accepted.
+  claim if not ((old self).wanted_check() is some(text) and (old self).is_next(text)) {
+    @obstacle == old @obstacle and (old @accepted).is_prefix_of(@accepted)
+  }
+
+  // The open request's own answer frees the checker for the next one, if the protocol allows it.
+  claim if old @pending is some(open) and open.request.id == answer.id {
+    if open.allows(answer.verdict) {
+      result != :nonsense and @pending is none
+    } else {
+      result == :nonsense and identical(self, old self)
+    }
+  } else {
+    result == :stale and identical(self, old self)
+  }
+
+  // An answer ends the run of losses at its own place. A restore doesn't end those further on.
+  claim if (old self).subject_of(answer) is not none and result != :nonsense {
+    not @suspects.has(old @held)
+  }
+
+  claim every place: Int {
+    if @suspects.has(place) or place < old @held or (place > old @held and answer.verdict is :ok) {
+      @suspects.get(place) == (old @suspects).get(place)
+    }
   }
 
   open = copy (@pending else return :stale)
@@ -220,6 +306,24 @@ pub fn Session.lose_checker(edit self, cause: Str) {
   // The frontier stays, unless a statement behind it has now lost two checkers.
   claim @checked == old @checked
     or (@checked == old @held and (old @suspects).has(@checked) and @trouble() == :stuck(cause))
+
+  // A loss counts only against a statement that's still wanted. It's stuck at the second in a row.
+  claim if (old self).wanted_check() is some(text) and (old self).is_next(text) {
+    if (old @suspects).get(old @held) == text {
+      @checked == old @held and @trouble() == :stuck(cause)
+    } else {
+      @suspects.get(old @held) == text
+        and identical(self, Session { ..old self, held: 0, pending: none, suspects: @suspects })
+    }
+  } else {
+    identical(self, Session { ..old self, held: 0, pending: none })
+  }
+
+  claim every place: Int {
+    if place != old @held and @suspects.has(place) {
+      @suspects.get(place) == (old @suspects).get(place)
+    }
+  }
 
   if @pending.take() is some(open) and not open.is_canceled {
     if open.request.action is :check(text) and @is_next(text) {
