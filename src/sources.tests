@@ -1,0 +1,142 @@
+// These tests save files on a fake disk, and look at every version that's believed.
+import file_details
+import system { Disks, FakeDisk, FakeEnv }
+import unix { FakeWatch }
+
+with Fs, Disk, Disks, FileInfo, FileControl = FakeDisk.new(),
+  Watch = FakeWatch.new(),
+  Env = FakeEnv { arguments: ["a.v"] }
+
+data Names { files: List<cli.File> }
+Names is cli.Cli { files as "FILE" }
+
+// Watches a.v, whose first version has been read.
+fn watching() -> Sources {
+  var sources = Sources.open(cli.read<Names>("test").files)
+  expect sources.versions_within(200ms) == ["old."]
+  sources
+}
+
+// Runs the watcher's loop, and returns the statements of each version, or why there are none.
+fn Sources.versions_within(edit self, time: Duration) -> List<Text> {
+  end = Clock.monotonic() + time
+  var versions = List<Text>()
+  while Clock.monotonic() < end {
+    if @refresh() {
+      versions.push(@files[0].blocker?.message else document.texts(@files).join(" "))
+    }
+
+    time_left = max(min(@wake_time(), end) - Clock.monotonic(), 0s)
+    @note(tasks.limit_waits(time_left, () => @wait()))
+  }
+
+  versions
+}
+
+// Empties the file, and leaves it open.
+fn begin_save(path: Path) -> io.File {
+  writer = io.open_to_write(path)
+  writer.resize(0)
+  writer
+}
+
+test "a save in several steps is read once, when it has been quiet for 50 ms" {
+  io.save("a.v", "old.")
+  var sources = watching()
+  for text in ["", "one.", "one. two."] {
+    begin_save("a.v").add(text)
+    expect sources.versions_within(45ms).is_empty()
+  }
+
+  expect sources.versions_within(60ms) == ["one. two."]
+}
+
+test "a file isn't read while it's open, and after a second is shown as being written" {
+  io.save("a.v", "old.")
+  var sources = watching()
+  writer = begin_save("a.v")
+  expect sources.versions_within(950ms).is_empty()
+  expect sources.versions_within(150ms) == ["it's being written"]
+  writer.add("new.")
+  writer.close()
+  expect sources.versions_within(110ms) == ["new."]
+}
+
+test "a file that's never closed is read once it has been quiet for 10 s" {
+  io.save("a.v", "old.")
+  var sources = watching()
+  writer = begin_save("a.v")
+  expect sources.versions_within(6s) == ["it's being written"]
+  writer.add("new.")
+  expect sources.versions_within(9900ms).is_empty()
+  expect sources.versions_within(300ms) == ["new."]
+  writer.close()
+}
+
+test "if the system can't tell who has a file open, the events do" {
+  io.save("a.v", "old.")
+  var sources = watching()
+  writer = begin_save("a.v")
+  file_details.chmod("a.v", 0o600)
+  FileInfo.has_writer_in.answer_next(:unknown)
+  expect sources.versions_within(900ms).is_empty()
+  writer.add("new.")
+  writer.close()
+  FileInfo.has_writer_in.answer_next(:unknown)
+  expect sources.versions_within(110ms) == ["new."]
+}
+
+test "after events are lost, even a save that kept the size and the time is found" {
+  io.save("a.v", "old.")
+  var sources = watching()
+  Fs.files["a.v"] = copy "new.".bytes
+  expect sources.versions_within(2s).is_empty()  // So polling can't be what finds it.
+  Watch.emit(-1, :events_lost, false, 0, "")
+  expect sources.versions_within(60ms) == ["new."]
+}
+
+test "polling finds a save that has no event" {
+  io.save("a.v", "old.")
+  if each(false, true) { Watch.open.answer_next(:failed(:full)) } else { Fs.max_watches = 0 }
+  var sources = watching()
+  io.save("a.v", "new.")
+  expect sources.versions_within(600ms) == ["new."]
+}
+
+test "a file that can't be read is tried again, though nothing about it changes" {
+  io.save("a.v", "old.")
+  var sources = watching()
+  io.save("a.v", "new.")
+  Fs.read.answer_next(:failed(:denied))
+  expect sources.versions_within(1s) == ["access is denied", "new."]
+}
+
+// A disk on which a save begins and ends during the next read, which gets half of it.
+type SaveDuringRead { has_saved: Bool = false }
+
+SaveDuringRead is Fs {
+  forward begin,
+    write,
+    list,
+    list_with_stat,
+    stat_path,
+    prefetch,
+    mkdir,
+    mkdir_above,
+    rename,
+    remove
+
+  fn read(edit self, at: system.At, max_bytes: Int) -> Fs.read {
+    if @has_saved { return Fs.read(at, max_bytes) }
+    @has_saved = true
+    _ = Fs.write("a.v", "one. two.")
+    :ok(copy "one.".bytes)
+  }
+}
+
+test "a read that overlaps a save isn't believed" {
+  io.save("a.v", "old.")
+  var sources = watching()
+  io.save("a.v", "old.")
+  with Fs = SaveDuringRead {} { expect sources.versions_within(1s) == ["one. two."] }
+}
