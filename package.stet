@@ -6,3 +6,4 @@ limits src/main.stet
   may edit $--state, .uptohere
   may run $--checker *, /proc/self/exe stand-in *
   only src/checker may use exec.any_program
+  only src/sources may use system.any_path

@@ -5,6 +5,7 @@
 // that's replaced, and a save from another machine.
 import cli
 import io
+import system
 import tasks
 import unix
 import ./document { File }
@@ -167,9 +168,7 @@ fn Source.read_if_saved(edit self, save: Save, now: MonotonicTime) -> File? {
 
     // Reading a named pipe could wait forever.
     if before.kind is not :file { fail io.error(path, :not_file) }
-    if quiet_time < open_settle_time and (io.is_open_for_writing(path) else save.is_open) {
-      return none
-    }
+    if quiet_time < open_settle_time and (has_writer(path) else save.is_open) { return none }
 
     contents = io.read(path)
     if io.stat(path) != before { return none }
@@ -181,4 +180,13 @@ fn Source.read_if_saved(edit self, save: Save, now: MonotonicTime) -> File? {
 
   @save = none
   file
+}
+
+// Returns none if the system can't tell. It never can of a link, so this asks about the link's
+// file.
+fn has_writer(path: Path) -> Bool? {
+  io.is_open_for_writing(path) else {
+    // The path that results leads where the user's does, and nothing is read by it.
+    return io.is_open_for_writing(system.any_path(io.real_path(path))) catch _ { none }
+  }
 }

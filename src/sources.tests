@@ -140,3 +140,15 @@ test "a read that overlaps a save isn't believed" {
   io.save("a.v", "old.")
   with Fs = SaveDuringRead {} { expect sources.versions_within(1s) == ["one. two."] }
 }
+
+test "a slow save to a link's file isn't read while it's open" {
+  io.save("real.v", "old.")
+  file_details.make_symlink("real.v", "a.v")
+  var sources = watching()
+  io.rename("real.v", "real.v~")
+  writer = begin_save("real.v")
+  expect sources.versions_within(900ms).is_empty()
+  writer.add("new.")
+  writer.close()
+  expect sources.versions_within(110ms) == ["new."]
+}

@@ -36,6 +36,15 @@ echo 'Let x = (* still *) 1.' >&3
 exec 3>&-
 wait_for shows 'checked: 3 of 3'
 
+# Nor does a link's file, when a new one takes its place.
+text 6 > shared/two.v; ln -sf shared/two.v c.v
+at_line 7
+mv shared/two.v shared/two.v~; exec 3> shared/two.v
+wait_for shows "reason: it's being written"
+text 5 >&3
+exec 3>&-
+at_line 6
+
 # Nor does a folder that's replaced, or a name that isn't a file for a while.
 mv part old; mkdir part; mkfifo part/b.v
 wait_for shows 'next: part/b.v'
