@@ -32,8 +32,9 @@ data Save {
 type Source {
   name: cli.File,
   watch_id: Int? = none,
-  // As it was just before the last read, or none if that failed.
-  stat: io.Stat? = none,
+  // As it was at the last change that was noted, or just before the last read.
+  stat: io.Stat?,
+  has_read_failed: Bool = false,
   save: Save? = none,
 }
 
@@ -58,7 +59,12 @@ pub fn Sources.open(names: [cli.File]) -> Sources {
   now = Clock.monotonic()
   save = Save { began: now, last_change: now - settle_time, next_look: now, is_open: false }
   files = names.map(name => being_written(name))
-  Sources { files, sources: names.map(name => Source { name, save }), watcher }
+  Sources { files, sources: names.map(name => Source { name, stat: stat_of(name), save }), watcher }
+}
+
+// A failure is reported by the read.
+fn stat_of(name: cli.File) -> io.Stat? {
+  io.stat(name.path()) catch _ { none }
 }
 
 fn being_written(name: cli.File) -> File { File.unavailable(name.text(), "it's being written") }
@@ -108,6 +114,12 @@ fn Source.note(edit self, kind: unix.ChangeKind, now: MonotonicTime) {
   // A stream of changes mustn't put off the look that marks the file as being written.
   next_look = @save?.next_look else (now + settle_time)
   @save = Save { began: @save?.began else now, last_change: now, next_look, is_open }
+  @stat = stat_of(@name)
+}
+
+// Notes a change that no event has reported.
+fn Source.poll(edit self, now: MonotonicTime) {
+  if stat_of(@name) != @stat { @note(:metadata_changed, now) }
 }
 
 // Reads the files whose saves are over. Returns whether `files` changed.
@@ -117,11 +129,14 @@ pub fn Sources.refresh(edit self) -> Bool {
 
   var has_changed = false
   for index, edit source in @sources {
-    save = source.save else continue
-    if now < save.next_look { continue }
+    if now < (source.save?.next_look else continue) { continue }
 
     // The watch begins before the read, so that no write can come unseen between the two.
     if @watcher is some(watcher) { source.watch(watcher) }
+
+    // A file that has no events, or has had none until this watch, isn't quiet for that reason.
+    source.poll(now)
+    save = source.save else panic("only a read ends a save")
     file = source.read_if_saved(save, now) else {
       source.save = Save { ..save, next_look: now + settle_time }
       if now - save.began < patience { continue }
@@ -142,10 +157,8 @@ fn Sources.poll(edit self, now: MonotonicTime) {
   for edit source in @sources {
     if source.save is not none { continue }
 
-    // A failure is reported by the read, which is tried again at every poll until it works.
-    if source.stat is none or source.stat != (io.stat(source.name.path()) catch _ { none }) {
-      source.note(:created, now)
-    }
+    // A read that failed is tried again at every poll, until it works.
+    if source.has_read_failed { source.note(:created, now) } else { source.poll(now) }
   }
 }
 
@@ -160,7 +173,6 @@ fn Source.read_if_saved(edit self, save: Save, now: MonotonicTime) -> File? {
   if quiet_time < settle_time { return none }
 
   path = @name.path()
-  @stat = none
   file = {
     before = io.stat(path) else fail io.error(path, :missing)
 
@@ -173,8 +185,10 @@ fn Source.read_if_saved(edit self, save: Save, now: MonotonicTime) -> File? {
     contents = io.read(path)
     if io.stat(path) != before { return none }
     @stat = before
+    @has_read_failed = false
     File.parse(@name.text(), contents)
   } catch e {
+    @has_read_failed = true
     File.unavailable(@name.text(), "{e.reason}")
   }
 

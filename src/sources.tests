@@ -152,3 +152,30 @@ test "a slow save to a link's file isn't read while it's open" {
   writer.close()
   expect sources.versions_within(110ms) == ["new."]
 }
+
+test "a save that has no events has to be quiet too" {
+  io.save("a.v", "old.")
+  Fs.max_watches = 0
+  var sources = watching(), text = "", versions = List<Text>()
+  for _ in 0..100 {
+    text += "a. "
+    io.save("a.v", text)
+    versions += sources.versions_within(20ms)
+  }
+
+  expect versions == ["it's being written"]
+  expect sources.versions_within(110ms) == [text.trim()]
+}
+
+test "a file that has no events and is still being written isn't read after 10 s" {
+  io.save("a.v", "old.")
+  Fs.max_watches = 0
+  var sources = watching(), versions = List<Text>()
+  writer = begin_save("a.v")
+  for _ in 0..15 {
+    writer.add("a. ")
+    versions += sources.versions_within(1s)
+  }
+
+  expect versions == ["it's being written"]
+}
