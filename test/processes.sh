@@ -55,6 +55,14 @@ test $status = 143
 test "$(cat .uptohere/status)" = 'state: stopped'
 all_gone
 
+# An endless line is what gets a checker restarted, long before its time is up.
+echo 'flood.' > b.v
+start --checker ./checker --arg=--quiet b.v
+wait_for shows 'reason: it wrote a line of over 64 MiB'
+kill -TERM $watcher
+wait $watcher || test $? = 143
+all_gone
+
 # Even SIGKILL leaves nothing running, and the lock then shows that the status is stale.
 start --checker ./checker --arg=--quiet a.v
 wait_for shows 'state: complete'
