@@ -122,6 +122,22 @@ fn Scanner.is_at_gap(self) -> Bool { @is_at_end() or @source[@at].is_space() or 
 // Adding a comment mustn't change a statement's text, and dropping one mustn't join two tokens.
 // People put a space beside a new comment, so that's dropped too where layout usually has none.
 fn needs_space(before: u8, gap: Gap, after: u8) -> Bool {
+  // No token is cut in two.
+  claim if gap is :nothing { not result }
+
+  // No two names or operators run together, and no mark of a comment appears.
+  claim if gap is not :nothing and is_name_byte(before) and is_name_byte(after) { result }
+  claim if gap is not :nothing and is_operator_byte(before) and is_operator_byte(after) { result }
+  claim if gap is not :nothing and (before, after) is ('(', '*') | ('*', ')') { result }
+
+  // A comment alone doesn't count between a name and an operator.
+  claim if gap is :comment and is_name_byte(before) and is_operator_byte(after) { not result }
+  claim if gap is :comment and is_operator_byte(before) and is_name_byte(after) { not result }
+
+  // White space counts, except just inside a parenthesis and before a separator.
+  claim if gap is :blank and before != '(' and after is not ')' | ',' | ';' { result }
+  claim if (before == '(' and after != '*') or (after is ')' | ',' and before != '*') { not result }
+
   match gap {
     :nothing => false
     :comment => would_join(before, after)
@@ -137,4 +153,13 @@ fn would_join(before: u8, after: u8) -> Bool {
 
 fn is_in_word(byte: u8) -> Bool {
   byte.is_letter() or byte.is_digit() or byte is '_' | '\'' | '.' or byte >= 0x80
+}
+
+// Names may be in any alphabet, and every byte of a character outside ASCII is over 127.
+spec fn is_name_byte(byte: u8) -> Bool {
+  byte is 'a'..='z' | 'A'..='Z' | '0'..='9' | '_' | '\'' or byte > 127
+}
+
+spec fn is_operator_byte(byte: u8) -> Bool {
+  byte is '!' | '#'..='&' | '*' | '+' | '-' | '/' | ':'..='@' | '['..='^' | '`' | '{'..='~'
 }

@@ -14,11 +14,15 @@ test "a period ends a statement if a gap or the end of the file follows it" {
 test "comments and layout are left out" {
   expect texts("a  (* x (* y. *) \" *)\r\n\tb (* why *).") == ["a b."]
   expect texts("f ( (* first *) x (* then *), y (* last *)).") == ["f (x, y)."]
+  expect texts("α(**)+(**)β ; γ.") == ["α+β; γ."]
   expect texts(concat([byte_order_mark, "a."])) == ["a."]
 }
 
 test "dropping a gap never joins two tokens" {
   expect texts("a(**)b. <(**)=. \"a\"(**)\"b\".") == ["a b.", "< =.", "\"a\" \"b\"."]
+  expect texts("α(**)β. x(**)₁. é(**)x. x'(**)_y. n(**)1.")
+    == ["α β.", "x ₁.", "é x.", "x' _y.", "n 1."]
+  expect texts("Nat(**).add.") == ["Nat .add."]
   expect texts("( * ). ((**)*(**)).") == ["( * ).", "( * )."]
 }
 
