@@ -1,5 +1,6 @@
 // Splits a file into statements, in a form that leaves out comments and layout. Two statements are
 // the same if their texts are equal, and that text is also what the checker gets.
+part grammar
 
 // Both count from 1, and the column counts characters.
 pub data Position { line: Int = 1, column: Int = 1 }
@@ -20,9 +21,13 @@ pub data Flaw { kind: FlawKind, at: Position }
 pub data Split { statements: List<Statement> = [], flaw: Flaw? = none }
 
 pub fn split(source: [u8]) -> Split {
+  claim result.as_reading() == reading(source)
+
   var scanner = Scanner { source: source.strip_prefix(byte_order_mark) else source }
   var statements = List<Statement>()
   loop {
+    invariant texts_of(statements) + read_on(scanner.rest(), [], :nothing) == reading(source)
+
     next = scanner.next_statement() catch flaw { return Split { statements, flaw } }
     statements.push(next else return Split { statements })
   }
@@ -35,13 +40,30 @@ type Gap = nothing | comment | blank
 
 type Scanner { source: [u8], at: Size = 0, position: Position = Position {} }
 
+spec fn Scanner.rest(self) -> [u8] {
+  if @at <= @source.size { @source[@at..] } else { [] }
+}
+
 fn Scanner.next_statement(edit self) -> Statement? {
-  _ = @skip_gap()
+  spec whole = read_on((old self).rest(), [], :nothing)
+  claim if fails { whole == [none] }
+  claim if succeeds {
+    match result {
+      some(statement) => whole == [some(statement.text.bytes)] + read_on(@rest(), [], :nothing)
+      none => whole.is_empty()
+    }
+  }
+
+  first_gap = @skip_gap()
+  proof first_gap_is_ignored(@rest(), first_gap)
   if @is_at_end() { return none }
 
   start = @position
   var text = List<u8>()
   loop {
+    invariant read_on(@rest(), text, :nothing) == whole
+    invariant not text.is_empty() or not starts_with_gap(@rest())
+
     gap = @skip_gap()
     if @is_at_end() { fail Flaw { kind: :no_period, at: start } }
 
@@ -68,8 +90,22 @@ fn Scanner.next_statement(edit self) -> Statement? {
 }
 
 fn Scanner.skip_gap(edit self) -> Gap {
+  claim every text: List<u8> {
+    read_on((old self).rest(), text, :nothing)
+      == if succeeds { read_on(@rest(), text, result) } else { [none] }
+  }
+
+  claim if succeeds { @is_at_end() or not starts_with_gap(@rest()) }
+  claim if not starts_with_gap((old self).rest()) { succeeds and @rest() == (old self).rest() }
+
   var gap = Gap.nothing
   while not @is_at_end() {
+    invariant every text: List<u8> {
+      read_on((old self).rest(), text, :nothing) == read_on(@rest(), text, gap)
+    }
+
+    invariant starts_with_gap((old self).rest()) or @rest() == (old self).rest()
+
     if @source[@at].is_space() {
       @advance(1)
       gap = :blank
@@ -86,10 +122,16 @@ fn Scanner.skip_gap(edit self) -> Gap {
 
 // A quote means nothing in a comment, so that prose can't swallow the statements after it.
 fn Scanner.skip_comment(edit self) {
+  proved require opens_comment(@rest())
+  spec after = after_comment((old self).rest()[2..], 1)
+  claim if succeeds { after == some(@rest()) } else { after is none }
+
   start = @position
   @advance(2)
   var depth = 1
   while depth > 0 {
+    invariant after_comment(@rest(), depth) == after
+
     if @is_at_end() { fail Flaw { kind: :open_comment, at: start } }
     change = if @sees("(*") { 1 } else if @sees("*)") { -1 } else { 0 }
     depth += change
@@ -104,6 +146,8 @@ fn Scanner.skip_string(edit self) {
 }
 
 fn Scanner.advance(edit self, count: Int) {
+  claim @at == old @at + count and @at <= @source.size and @source == old @source
+
   for byte in @source[@at..@at + count] {
     if byte == '\n' {
       @position = Position { line: @position.line + 1 }
