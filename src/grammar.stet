@@ -4,8 +4,12 @@ part of statements
 
 // The text of each statement in a file. A flaw is a `none`, and nothing follows one.
 pub spec fn reading(source: [u8]) -> [[u8]?] {
-  has_mark = source.size >= 3 and source[0] == 0xEF and source[1] == 0xBB and source[2] == 0xBF
-  read_on(if has_mark { source[3..] } else { source }, [], :nothing)
+  read_on(if has_mark(source) { source[3..] } else { source }, [], :nothing)
+}
+
+// Whether it begins with a byte order mark.
+pub spec fn has_mark(source: [u8]) -> Bool {
+  source.size >= 3 and source[0] == 0xEF and source[1] == 0xBB and source[2] == 0xBF
 }
 
 // The same for the rest of a file, given the statement so far and the gap that has followed it.
@@ -29,8 +33,12 @@ spec fn read_on(rest: [u8], text: [u8], gap: Gap) -> [[u8]?] {
     return if is_utf8(whole) { [some(whole)] + read_on(rest[1..], [], :nothing) } else { [none] }
   }
 
-  is_spaced = text.size > 0 and needs_space(text[text.size - 1], gap, rest[0])
-  read_on(rest[size..], (if is_spaced { text + [' '] } else { text }) + rest[..size], :nothing)
+  read_on(rest[size..], extended(text, gap, rest[..size]), :nothing)
+}
+
+spec fn extended(text: [u8], gap: Gap, piece: [u8]) -> [u8] {
+  is_spaced = text.size > 0 and piece.size > 0 and needs_space(text[text.size - 1], gap, piece[0])
+  if is_spaced { text + [' '] + piece } else { text + piece }
 }
 
 spec fn opens_comment(rest: [u8]) -> Bool { rest.size >= 2 and rest[0] == '(' and rest[1] == '*' }
@@ -76,7 +84,5 @@ spec fn texts_of(statements: [Statement]) -> [[u8]?] {
 }
 
 proof fn first_gap_is_ignored(rest: [u8], gap: Gap) {
-  require rest.size == 0 or not starts_with_gap(rest)
-
   claim read_on(rest, [], gap) == read_on(rest, [], :nothing)
 }

@@ -1,6 +1,6 @@
 // Splits a file into statements, in a form that leaves out comments and layout. Two statements are
 // the same if their texts are equal, and that text is also what the checker gets.
-part grammar
+part grammar, comments
 
 // Both count from 1, and the column counts characters.
 pub data Position { line: Int = 1, column: Int = 1 }

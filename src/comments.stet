@@ -1,0 +1,168 @@
+// Proves that comments and layout change no statement. Each theorem is about any two versions of a
+// file, and `reading` is what `split` is proved to return.
+part of statements
+
+// What these bytes amount to, or none unless they're only white space and whole comments.
+pub spec fn gap_of(bytes: [u8]) -> Gap? {
+  decreases bytes.size
+  claim (result == some(Gap.nothing)) == (bytes.size == 0)
+
+  if bytes.size == 0 { return Gap.nothing }
+  if bytes[0].is_space() { return wider(:blank, try gap_of(bytes[1..])) }
+  if not opens_comment(bytes) { return none }
+  wider(:comment, try gap_of(try after_comment(bytes[2..], 1)))
+}
+
+// Whether a file that begins with these bytes is then outside any comment or string.
+pub spec fn ends_outside(bytes: [u8]) -> Bool {
+  decreases bytes.size
+
+  if bytes.size == 0 { return true }
+  if opens_comment(bytes) {
+    after = after_comment(bytes[2..], 1) else return false
+    return ends_outside(after)
+  }
+
+  size = piece_size(bytes) else return false
+  ends_outside(bytes[size..])
+}
+
+// A comment can be reworded anywhere. It can be added or removed beside white space or another
+// comment, and white space can be changed for any other. At the end of a file, any gap will do.
+pub spec fn are_alike(gap: [u8], new_gap: [u8], after: [u8]) -> Bool {
+  gap_of(gap) is not none
+    and gap_of(new_gap) is not none
+    and (gap_of(gap) == gap_of(new_gap) or after.size == 0)
+}
+
+pub proof fn a_gap_can_be_rewritten(before: [u8], gap: [u8], new_gap: [u8], after: [u8]) {
+  require ends_outside(before) and are_alike(gap, new_gap, after)
+
+  claim reading(before + gap + after) == reading(before + new_gap + after)
+
+  if gap.size > 0 or new_gap.size > 0 {
+    if has_mark(before) {
+      prove ends_outside(before[1..]) and ends_outside(before[2..]) and ends_outside(before[3..])
+      reads_alike(before[3..], gap, new_gap, after, [], :nothing)
+    } else {
+      reads_alike(before, gap, new_gap, after, [], :nothing)
+    }
+  }
+}
+
+// The top of a file needs no white space for a comment to go beside.
+pub proof fn a_gap_can_begin_a_file(gap: [u8], source: [u8]) {
+  require gap_of(gap) is not none and not has_mark(source)
+
+  claim reading(gap + source) == reading(source)
+
+  gap_is_skipped(gap, source, [], :nothing)
+  if gap_of(gap) is some(kind) { first_gap_is_ignored(source, kind) }
+}
+
+// So that the theorems aren't about nothing: prose in comment marks is a gap.
+pub proof fn prose_is_a_comment(prose: [u8]) {
+  require not prose.has('*') and not prose.has('(')
+
+  claim gap_of(['(', '*'] + prose + ['*', ')']) == some(Gap.comment)
+
+  prose_is_skipped(prose)
+}
+
+// And a comment can follow any text that has no quote or comment in it.
+pub proof fn plain_text_ends_outside(bytes: [u8]) {
+  require not bytes.has('"') and not bytes.has('*')
+  decreases bytes.size
+
+  claim ends_outside(bytes)
+
+  if bytes.size > 0 { plain_text_ends_outside(bytes[1..]) }
+}
+
+proof fn prose_is_skipped(prose: [u8]) {
+  require not prose.has('*') and not prose.has('(')
+  decreases prose.size
+
+  claim after_comment(prose + ['*', ')'], 1) is some(after) and after.size == 0
+
+  if prose.size > 0 { prose_is_skipped(prose[1..]) }
+}
+
+proof fn reads_alike(before: [u8], gap: [u8], new_gap: [u8], after: [u8], text: [u8], so_far: Gap) {
+  require ends_outside(before) and are_alike(gap, new_gap, after)
+  require gap.size > 0 or new_gap.size > 0
+  decreases before.size
+
+  claim read_on(before + (gap + after), text, so_far)
+    == read_on(before + (new_gap + after), text, so_far)
+
+  prove starts_with_gap(gap + after) and starts_with_gap(new_gap + after)
+
+  if before.size == 0 {
+    gap_is_skipped(gap, after, text, so_far)
+    gap_is_skipped(new_gap, after, text, so_far)
+  } else if before[0].is_space() {
+    reads_alike(before[1..], gap, new_gap, after, text, :blank)
+  } else if opens_comment(before) {
+    comment_ends_alike(before[2..], 1, gap + after)
+    comment_ends_alike(before[2..], 1, new_gap + after)
+    if after_comment(before[2..], 1) is some(rest) {
+      reads_alike(rest, gap, new_gap, after, text, wider(so_far, :comment))
+    }
+  } else if piece_size(before) is some(size) {
+    piece_ends_alike(before, gap + after)
+    piece_ends_alike(before, new_gap + after)
+    reads_alike(before[size..], gap, new_gap, after, [], :nothing)
+    reads_alike(
+      before[size..],
+      gap,
+      new_gap,
+      after,
+      extended(text, so_far, before[..size]),
+      :nothing,
+    )
+  }
+}
+
+proof fn piece_ends_alike(bytes: [u8], more: [u8]) {
+  require piece_size(bytes) is not none
+
+  claim piece_size(bytes + more) == piece_size(bytes)
+}
+
+proof fn comment_ends_alike(bytes: [u8], depth: Int, more: [u8]) {
+  require after_comment(bytes, depth) is not none
+  decreases bytes.size
+
+  claim if after_comment(bytes, depth) is some(after) {
+    after_comment(bytes + more, depth) == some(after + more)
+  }
+
+  if depth > 0 {
+    if opens_comment(bytes) {
+      comment_ends_alike(bytes[2..], depth + 1, more)
+    } else if bytes[0] == '*' and bytes[1] == ')' {
+      comment_ends_alike(bytes[2..], depth - 1, more)
+    } else {
+      comment_ends_alike(bytes[1..], depth, more)
+    }
+  }
+}
+
+proof fn gap_is_skipped(gap: [u8], after: [u8], text: [u8], so_far: Gap) {
+  require gap_of(gap) is not none
+  decreases gap.size
+
+  claim if gap_of(gap) is some(kind) {
+    read_on(gap + after, text, so_far) == read_on(after, text, wider(so_far, kind))
+  }
+
+  if gap.size > 0 {
+    if gap[0].is_space() {
+      gap_is_skipped(gap[1..], after, text, :blank)
+    } else if after_comment(gap[2..], 1) is some(rest) {
+      comment_ends_alike(gap[2..], 1, after)
+      gap_is_skipped(rest, after, text, wider(so_far, :comment))
+    }
+  }
+}
