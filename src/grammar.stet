@@ -79,7 +79,7 @@ pub spec fn Split.as_reading(self) -> [[u8]?] {
   if @flaw is none { found } else { found + [none] }
 }
 
-spec fn texts_of(statements: [Statement]) -> [[u8]?] {
+pub spec fn texts_of(statements: [Statement]) -> [[u8]?] {
   statements.map(statement => some(statement.text.bytes))
 }
 
