@@ -52,7 +52,8 @@ pub type Session {
   }
 
 pub fn Session.new() -> Session {
-  claim result.accepted.is_empty() and result.obstacle is none and result.suspects.is_empty()
+  claim result.statements.is_empty() and result.accepted.is_empty()
+  claim result.obstacle is none and result.suspects.is_empty()
 
   Session {}
 }

@@ -47,6 +47,8 @@ pub type Sources {
 }
 
 pub fn Sources.open(names: [cli.File]) -> Sources {
+  claim every file in result.files { file.statements.is_empty() }
+
   watcher: unix.Watcher? = match Watch.open() {
     :ok(opened) => opened
     :failed(cause) => {
@@ -124,6 +126,8 @@ fn Source.poll(edit self, now: MonotonicTime) {
 
 // Reads the files whose saves are over. Returns whether `files` changed.
 pub fn Sources.refresh(edit self) -> Bool {
+  claim result or @files == old @files
+
   now = Clock.monotonic()
   if now >= @next_poll { @poll(now) }
 

@@ -28,6 +28,8 @@ type Watcher {
   is_status_stale: Bool = true,
   logged: Summary? = none,
 }
+  // The session's marks are on the files as they were last read, and never on an earlier version.
+  claim @session.statements == document.checkable(@sources.files)
 
 // Runs until the task is canceled, or the checker can't be started.
 pub fn run(options: Options, take status_file: StatusFile) {
@@ -55,7 +57,7 @@ fn Watcher.stop(edit self) {
 
 fn Watcher.keep_in_step(edit self) {
   while not tasks.is_canceled() {
-    if @sources.refresh() { @load() }
+    @load_saves()
     @send_requests()
     if Clock.monotonic() >= @status_time() { @show_status() }
     @wait()
@@ -64,7 +66,8 @@ fn Watcher.keep_in_step(edit self) {
 }
 
 // Marks on text that has changed are taken back at once.
-fn Watcher.load(edit self) {
+fn Watcher.load_saves(edit self) {
+  if not @sources.refresh() { return }
   @session.load(document.texts(@sources.files))
   @show_status()
 }
