@@ -33,6 +33,21 @@ type Watcher {
 
 // Runs until the task is canceled, or the checker can't be started.
 pub fn run(options: Options, take status_file: StatusFile) {
+  // The checker is asked only what the session chose, and the session gets only its real answers.
+  claim before Checker.send(_, request) {
+    last Session.next_request returned some(next) and next == request
+  }
+
+  claim before Checker.cancel(_, id) { last Session.next_cancel returned some(next) and next == id }
+  claim before Session.receive(_, answer) {
+    last Checker.next_event returned some(:answer(heard)) and heard == answer
+  }
+
+  // No status is written but the one that was just worked out, or the one that marks nothing.
+  claim before StatusFile.show(_, text) {
+    text == status.stopped or (last status.render returned rendered and rendered == text)
+  }
+
   var watcher = Watcher {
     sources: Sources.open(options.files),
     session: Session.new(),
