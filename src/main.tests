@@ -1,10 +1,13 @@
 // These tests run the real main on a simulated machine.
 import exec { Script }
+import streams
 import tasks
 import server/scenarios {
   HostProcess, becomes_true, consistently, read_file, run_command, set_disk_fault, start_command,
   write_file,
 }
+import ./protocol
+import ./session { Answer, Verdict }
 
 // The stand-in is this same program, so it runs as another process on that machine.
 fn with_files(first: Str, second: Str, scene: fn()) {
@@ -356,5 +359,121 @@ test "a hung checker gets SIGTERM, and SIGKILL a second later" with scenarios {
     expect Exec.signals.has(:term) and not Exec.signals.has(:kill)
     _ = tasks.sleep(300ms)
     expect Exec.signals.has(:kill)
+  })
+}
+
+// A checker that takes its time and ignores cancels. It adds a line to the file `requests` for each
+// check and undo, and one to `stacks` for each stack that it comes to hold, before it answers.
+fn recording_checker() -> u8 {
+  record_requests() catch _ { return 1 }
+  0
+}
+
+fn record_requests() {
+  var stack = List<Text>(), lines = streams.LineReader.new(system.no_limit)
+  while lines.next(() => io.read_stdin_chunk()) {
+    var verdict = Verdict.ok
+    id = match protocol.parse_message(lines.line()) else panic("it's sent only requests") {
+      :check(check) => {
+        io.append_lines("requests", "check {check.text}\n")
+        _ = tasks.sleep(300ms)
+        if check.text == "wrong." { verdict = :rejected("no") } else { stack.push(check.text) }
+        check.id
+      }
+      :undo(undo) => {
+        io.append_lines("requests", "undo {undo.keep}\n")
+        stack.truncate(undo.keep)
+        undo.id
+      }
+      :cancel(_) => continue
+    }
+
+    io.append_lines("stacks", "{stack.join(" ")}\n")
+    io.write_stdout(protocol.answer_line(Answer { id, verdict }))
+  }
+}
+
+fn with_recording_checker(first: Str, second: Str, scene: fn()) {
+  files: [(Str, [u8])] = [("a.v", first), ("b.v", second)]
+  scenarios.run(
+    main,
+    autostart: false,
+    files: files,
+    other_programs: _ => recording_checker(),
+    () => {
+      _ = start_command("watch --checker recorder a.v b.v")
+      scene()
+    },
+  )
+}
+
+fn lines_in(path: Str) -> List<Text> { (read_file(path) else "").lines().map(line => copy line) }
+
+// The number before " of " in each line of the status that has this label.
+fn counts(label: Str) -> List<Int> {
+  status_text().lines().filter_map(line => line.strip_prefix("{label}: ")?.cut(' ').0.to_int())
+}
+
+table Step | text: Str {
+  one      | "one."
+  two      | "two."
+  wrong    | "wrong."
+}
+
+type Steps = List<Step> where it.size <= 3
+data Version { steps: Steps, is_unfinished: Bool = false }
+data Revision { is_first: Bool, version: Version, ticks: Ticks }
+type Ticks = Int where 1 <= it <= 8
+type Revisions = List<Revision> where it.size <= 6
+
+fn Version.source(self) -> Text {
+  @steps.map(step => step.text).join("\n") + if @is_unfinished { " (* to do" } else { "" }
+}
+
+test "at every moment, what the status marks is a stack that the checker has held" (
+  revisions: Revisions,
+) with scenarios {
+  set_time_limit(120s)
+  var first = Version { steps: [:one, :two] }, second = Version { steps: [:one] }
+  with_recording_checker(first.source(), second.source(), () => {
+    for revision in revisions {
+      if revision.is_first { first = revision.version } else { second = revision.version }
+      write_file(if revision.is_first { "a.v" } else { "b.v" }, revision.version.source())
+      steps = first.steps + if first.is_unfinished { [] } else { second.steps }
+      for _ in 0..revision.ticks {
+        _ = tasks.sleep(120ms)
+        checked = counts("checked")[0]
+        expect checked <= steps.size
+        marked = steps[..checked].map(step => step.text).join(" ")
+        expect checked == 0 or lines_in("stacks").has(marked)
+        in_first = min(checked, first.steps.size)
+        expect counts("file") == [in_first, checked - in_first]
+      }
+    }
+
+    // A watcher that marked nothing would have passed so far.
+    _ = tasks.sleep(3s)
+    steps = first.steps + if first.is_unfinished { [] } else { second.steps }
+    expect counts("checked") == [steps.find(:wrong) else steps.size]
+  })
+}
+
+test "the checker hears nothing of saves that only edit comments, even while it's busy"
+    with scenarios {
+  with_recording_checker("one. two.", "f (x, α). wrong.", () => {
+    for (first, second) in [
+      ("(* Title *)\none.(* a *)two.", "f ((* b *) x (* c *), α(* d *)). wrong."),
+      ("(* (* Nested. *) \" *) one. two.", "f (x, (* never closed"),
+      ("one. (* two. *) two. (* three. *)", "f\n  (x, α). wrong (* still *)."),
+      ("one. two.", "f (x, α). wrong."),
+    ] {
+      _ = tasks.sleep(450ms)
+      write_file("a.v", first)
+      write_file("b.v", second)
+    }
+
+    _ = tasks.sleep(2s)
+    expect shows(["state: rejected", "checked: 3 of 4"])
+    expect lines_in("requests") == ["check one.", "check two.", "check f (x, α).", "check wrong."]
   })
 }
