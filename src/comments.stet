@@ -1,5 +1,5 @@
-// Proves that comments and layout change no statement. Each theorem is about any two versions of a
-// file, and `reading` is what `split` is proved to return.
+// Proves that comments and layout change no statement, and that nothing else is left out of one.
+// The theorems are about `reading`, which is what `split` is proved to return.
 part of statements
 
 // What these bytes amount to, or none unless they're only white space and whole comments.
@@ -60,6 +60,31 @@ pub proof fn a_gap_can_begin_a_file(gap: [u8], source: [u8]) {
   if gap_of(gap) is some(kind) { first_gap_is_ignored(source, kind) }
 }
 
+pub spec fn without_comments(rest: [u8]) -> [u8] {
+  decreases rest.size
+
+  if opens_comment(rest) {
+    after = after_comment(rest[2..], 1) else return []
+    return without_comments(after)
+  }
+
+  size = piece_size(rest) else return []
+  rest[..size] + without_comments(rest[size..])
+}
+
+pub spec fn without_space(bytes: [u8]) -> [u8] { bytes.filter(byte => not byte.is_space()) }
+
+// No real edit can hide from the checker: between them, the statements of a finished file have
+// every byte of it that isn't white space or in a comment, in order, and no other.
+pub proof fn nothing_else_is_left_out(source: [u8]) {
+  require not reading(source).has(none)
+
+  claim without_space(reading(source).flat_map(text => text else []))
+    == without_space(without_comments(if has_mark(source) { source[3..] } else { source }))
+
+  rest_is_kept(if has_mark(source) { source[3..] } else { source }, [], :nothing)
+}
+
 // So that the theorems aren't about nothing: prose in comment marks is a gap.
 pub proof fn prose_is_a_comment(prose: [u8]) {
   require not prose.has('*') and not prose.has('(')
@@ -77,6 +102,33 @@ pub proof fn plain_text_ends_outside(bytes: [u8]) {
   claim ends_outside(bytes)
 
   if bytes.size > 0 { plain_text_ends_outside(bytes[1..]) }
+}
+
+proof fn rest_is_kept(rest: [u8], text: [u8], gap: Gap) {
+  require not read_on(rest, text, gap).has(none)
+  decreases rest.size
+
+  claim without_space(read_on(rest, text, gap).flat_map(each => each else []))
+    == without_space(text) + without_space(without_comments(rest))
+
+  if rest.size > 0 {
+    if rest[0].is_space() {
+      rest_is_kept(rest[1..], text, :blank)
+    } else if opens_comment(rest) {
+      if after_comment(rest[2..], 1) is some(after) {
+        rest_is_kept(after, text, wider(gap, :comment))
+      }
+    } else if piece_size(rest) is some(size) {
+      follows_period = text.size > 0 and text[text.size - 1] == '.'
+      if rest[0] == '.'
+          and starts_with_gap(rest[1..])
+          and not (follows_period and gap is :nothing) {
+        rest_is_kept(rest[1..], [], :nothing)
+      } else {
+        rest_is_kept(rest[size..], extended(text, gap, rest[..size]), :nothing)
+      }
+    }
+  }
 }
 
 proof fn prose_is_skipped(prose: [u8]) {
