@@ -42,7 +42,6 @@ pub proof fn a_gap_can_be_rewritten(before: [u8], gap: [u8], new_gap: [u8], afte
 
   if gap.size > 0 or new_gap.size > 0 {
     if has_mark(before) {
-      prove ends_outside(before[1..]) and ends_outside(before[2..]) and ends_outside(before[3..])
       reads_alike(before[3..], gap, new_gap, after, [], :nothing)
     } else {
       reads_alike(before, gap, new_gap, after, [], :nothing)

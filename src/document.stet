@@ -57,8 +57,9 @@ pub fn texts(files: [File]) -> List<Text> {
 
   var all = List<Text>()
   for at, file in files {
-    invariant every earlier in files[..at] { earlier.blocker is none }
+    // So far, it has every statement of the files before this one, and none of them had a blocker.
     invariant all == files[..at].flat_map(each => each.statements.map(statement => statement.text))
+    invariant every earlier in files[..at] { earlier.blocker is none }
 
     spec earlier_texts = all
     for offset, statement in file.statements {
@@ -94,8 +95,6 @@ pub proof fn order_is_kept(files: [File], index: Int, at: Int, offset: Int) {
   claim checkable(files)[index] == files[at].statements[offset].text
 
   count_is_size(files[..reach(files)])
-  count_is_size(files[..at])
-  prove at < reach(files)
   prove files[..reach(files)] == files[..at] + [files[at]] + files[at + 1..reach(files)]
 }
 
@@ -125,10 +124,7 @@ pub fn locate(files: [File], index: Int) -> Located {
   }
 
   var rest = index
-  for at, file in files {
-    invariant rest == index - statement_count(files[..at])
-    invariant index < 0 or rest >= 0
-
+  for file in files {
     if file.statements.get(rest) is some(statement) {
       return Located { file: file.name, start: statement.start, end: statement.end }
     }
