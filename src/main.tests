@@ -477,3 +477,22 @@ test "the checker hears nothing of saves that only edit comments, even while it'
     expect lines_in("requests") == ["check one.", "check two.", "check f (x, α).", "check wrong."]
   })
 }
+
+test "the watcher's own end gives the checker its SIGTERM too" with scenarios {
+  with_files("one.", "", () => {
+    Exec.register("prover", Script { steps: [:sleep(1h)] })
+    process = start_command("watch --checker prover a.v")
+    expect_status(1s, ["state: checking"])
+    process.signal(:int)
+    expect process.wait_for_exit(3s) == 130 and Exec.signals.has(:term)
+  })
+}
+
+test "a status that's removed comes back, though nothing has changed" with scenarios {
+  with_files("Let x = 1.", "", () => {
+    _ = start_demo()
+    expect_status(1s, ["state: complete"])
+    scenarios.remove_file(".uptohere/status")
+    expect_status(1100ms, ["state: complete"])
+  })
+}

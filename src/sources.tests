@@ -73,16 +73,21 @@ test "a file that's never closed is read once it has been quiet for 10 s" {
   writer.close()
 }
 
+// A look asks twice, by the file's name and by its real path.
+fn hide_writers_once() {
+  for _ in 0..2 { FileInfo.has_writer_in.answer_next(:unknown) }
+}
+
 test "if the system can't tell who has a file open, the events do" {
   io.save("a.v", "old.")
   var sources = watching()
   writer = begin_save("a.v")
   file_details.chmod("a.v", 0o600)
-  FileInfo.has_writer_in.answer_next(:unknown)
+  hide_writers_once()
   expect sources.versions_within(900ms).is_empty()
   writer.add("new.")
   writer.close()
-  FileInfo.has_writer_in.answer_next(:unknown)
+  hide_writers_once()
   expect sources.versions_within(110ms) == ["new."]
 }
 
@@ -109,6 +114,9 @@ test "a file that can't be read is tried again, though nothing about it changes"
   io.save("a.v", "new.")
   Fs.read.answer_next(:failed(:denied))
   expect sources.versions_within(1s) == ["access is denied", "new."]
+
+  reads = Fs.read.calls.size
+  expect sources.versions_within(2s).is_empty() and Fs.read.calls.size == reads
 }
 
 // A disk on which a save begins and ends during the next read, which gets half of it.
@@ -153,13 +161,14 @@ test "a slow save to a link's file isn't read while it's open" {
   expect sources.versions_within(110ms) == ["new."]
 }
 
-test "a save that has no events has to be quiet too" {
+test "a stream of saves is shown as being written until it ends, with or without events" {
   io.save("a.v", "old.")
-  Fs.max_watches = 0
+  Fs.max_watches = each(0, 100)
+  is_in_place = each(false, true)
   var sources = watching(), text = "", versions = List<Text>()
   for _ in 0..100 {
     text += "a. "
-    io.save("a.v", text)
+    if is_in_place { begin_save("a.v").add(text) } else { io.save("a.v", text) }
     versions += sources.versions_within(20ms)
   }
 
