@@ -22,6 +22,8 @@
 - A space inside a statement counts, so `a+b` and `a + b` differ, and so does a comment that's added
   there with a space beside it. How much space never counts, nor does one after `(`, or before `)`,
   `,`, `;` or the closing period, unless dropping it would join two tokens.
+- A comment that touches two letters, or two symbols other than parentheses and commas, counts as a
+  space. So `[(* why *)-1]` differs from `[-1]`.
 - The second period of `..` doesn't end a statement. A quote inside a comment means nothing.
 - A statement, a comment or a string can't run on into the next file. Nothing after an unfinished
   one is checked, nor after a statement that isn't UTF-8. A comment may hold any bytes.
@@ -30,6 +32,8 @@
 - Nothing is undone or canceled until there's a different statement to check. So a missing file or
   an unclosed comment takes the marks away, and mending it brings them back with no checking.
 - A rejected or stuck statement is tried again only once it, or one before it, has changed.
+- A lost checker counts against a statement only if its check hadn't been canceled. Any answer to a
+  check at that place, or a change before it, gives the statement both of its tries again.
 - The frontier keeps its marks while a new checker is brought back to it. If that checker rejects a
   statement on the way, or is stuck on one, the frontier drops to there.
 - A checker starts when there's first something to check, and a second after the last one has gone.
@@ -38,7 +42,11 @@
 - A line from the checker that isn't an answer is logged and ignored. One of over 64 MiB gets the
   checker restarted. Its standard error is the watcher's.
 - A file is read once it has been quiet for 50 ms and nobody has it open for writing, or has been
-  quiet for 10 s regardless. If that takes over a second, it's shown as being written.
+  quiet for 10 s regardless. If that takes over a second, it's shown as being written. At the start,
+  the files count as having been quiet for 50 ms.
+- The system won't say who has a file open if it's another user's or on NFS. Such a file counts as
+  open only from a write that inotify reports until its next close, so a writer that pauses there may
+  have half of its save read.
 - What inotify can't report, such as a save over NFS, is found within about half a second by the
   file's size, time and inode. Such a save is missed if it keeps all three.
 - If the status can't be written, the old one is removed if it can be, and the watcher goes on and
