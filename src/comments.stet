@@ -49,11 +49,12 @@ pub proof fn a_gap_can_be_rewritten(before: [u8], gap: [u8], new_gap: [u8], afte
   }
 }
 
-// The top of a file needs no white space for a comment to go beside.
+// The top of a file needs no white space for a comment to go beside. Nor does a byte order mark.
 pub proof fn a_gap_can_begin_a_file(gap: [u8], source: [u8]) {
-  require gap_of(gap) is not none and not has_mark(source)
+  require gap_of(gap) is not none
 
-  claim reading(gap + source) == reading(source)
+  claim if not has_mark(source) { reading(gap + source) == reading(source) }
+  claim reading([0xEF, 0xBB, 0xBF] + gap + source) == reading([0xEF, 0xBB, 0xBF] + source)
 
   gap_is_skipped(gap, source, [], :nothing)
   if gap_of(gap) is some(kind) { first_gap_is_ignored(source, kind) }
