@@ -496,3 +496,15 @@ test "a status that's removed comes back, though nothing has changed" with scena
     expect_status(1100ms, ["state: complete"])
   })
 }
+
+test "moving a statement to the next file rewinds nothing, if the two are saved together"
+    with scenarios {
+  with_recording_checker("one. two.", "three.", () => {
+    expect_status(2s, ["state: complete"])
+    write_file("a.v", "one.")
+    _ = tasks.sleep(2ms)
+    write_file("b.v", "two. three.")
+    expect_status(2s, ["state: complete", "file: 2 of 2 in b.v"])
+    expect lines_in("requests") == ["check one.", "check two.", "check three."]
+  })
+}
