@@ -128,6 +128,13 @@ fn Source.poll(edit self, now: MonotonicTime) {
 pub fn Sources.refresh(edit self) -> Bool {
   claim result or @files == old @files
 
+  // One file's new text is never put together with the old text of another that's being saved.
+  claim if result {
+    every index, source in @sources {
+      if source.save is not none { @files[index].blocker is not none }
+    }
+  }
+
   now = Clock.monotonic()
   if now >= @next_poll { @poll(now) }
 

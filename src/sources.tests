@@ -1,5 +1,6 @@
 // These tests save files on a fake disk, and look at every version that's believed.
 import file_details
+import sim
 import system { Disks, FakeDisk, FakeEnv }
 import unix { FakeWatch }
 
@@ -187,4 +188,55 @@ test "a file that has no events and is still being written isn't read after 10 s
   }
 
   expect versions == ["it's being written"]
+}
+
+const three_names: List<Text> = ["a.v", "b.v", "c.v"]
+const proof_words: List<Text> = ["one.", "two.", "three.", "four."]
+
+// Watches three files, which hold `proof_words` between them.
+fn watching_three() -> Sources {
+  for index, text in ["one.", "two. three.", "four."] { io.save("./{three_names[index]}", text) }
+  with Env = FakeEnv { arguments: three_names } {
+    var sources = Sources.open(cli.read<Names>("test").files)
+    expect sources.versions_within(200ms) == [proof_words.join(" ")]
+    sources
+  }
+}
+
+type Cut = Int where 0 <= it <= 4
+type PauseMs = Int where 0 <= it <= 45
+type OpenMs = Int where 0 <= it <= 250
+
+// The saves go in order of `rank`. One with no `open_ms` puts a new file at the name.
+data Turn { rank: u8, pause_ms: PauseMs, open_ms: OpenMs? }
+
+test "files that are saved together are never believed half old and half new" (
+  cuts: (Cut, Cut),
+  turns: [Turn; 3],
+  has_events: Bool,
+  lead_ms: u8,
+) {
+  sim.set_max_delay(0ms)  // A delay would add to the pauses, which have to be under 50 ms.
+  if not has_events { Fs.max_watches = 0 }
+  var sources = watching_three()
+  var versions = sources.versions_within(Duration.from_ms(Int(lead_ms) * 2))
+  bounds = [0, min(cuts.0, cuts.1), max(cuts.0, cuts.1), proof_words.size]
+  for index in [0, 1, 2].sorted_by(each => turns[each].rank) {
+    path: Path = "./{three_names[index]}"
+    text = proof_words[bounds[index]..bounds[index + 1]].join(" ")
+    versions += sources.versions_within(Duration.from_ms(turns[index].pause_ms))
+    if turns[index].open_ms is some(open_ms) {
+      writer = begin_save(path)
+      versions += sources.versions_within(Duration.from_ms(open_ms))
+      writer.add(text)
+    } else {
+      io.save(path, text)
+    }
+  }
+
+  versions += sources.versions_within(600ms)
+  for version in versions { expect version == proof_words.join(" ") }
+  for index, file in sources.files {
+    expect file.statements.size == bounds[index + 1] - bounds[index]
+  }
 }
