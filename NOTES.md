@@ -28,7 +28,10 @@
 - A statement, a comment or a string can't run on into the next file. Nothing after an unfinished
   one is checked, nor after a statement that isn't UTF-8. A comment may hold any bytes.
 - The checker isn't told which file a statement is in, so moving one across the boundary between two
-  files rewinds nothing.
+  files rewinds nothing, if they're saved together.
+- Saves are together if each begins within 50 ms of another's last write. They take effect as one
+  when the last is over. After a second, those that are over take effect anyway, and the other files
+  are shown as being written.
 - Nothing is undone or canceled until there's a different statement to check. So a missing file or
   an unclosed comment takes the marks away, and mending it brings them back with no checking.
 - A rejected or stuck statement is tried again only once it, or one before it, has changed.

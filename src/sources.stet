@@ -3,6 +3,9 @@
 // Each file has an inotify watch, which is set again before every read, since a save often puts a
 // new file at the name. Polling finds what that can't: a file that appears, a folder or a link
 // that's replaced, and a save from another machine.
+//
+// Saves that overlap, as those of "save all" do, are passed on as one. A mix of old and new files
+// would look like an edit that nobody made, and rewind the checker.
 import cli
 import io
 import system
@@ -22,12 +25,7 @@ const patience = 1s
 const poll_interval = 500ms
 
 // A change that hasn't been read yet. `is_open` is what the events suggest.
-data Save {
-  began: MonotonicTime,
-  last_change: MonotonicTime,
-  next_look: MonotonicTime,
-  is_open: Bool,
-}
+data Save { last_change: MonotonicTime, next_look: MonotonicTime, is_open: Bool }
 
 type Source {
   name: cli.File,
@@ -36,6 +34,10 @@ type Source {
   stat: io.Stat?,
   has_read_failed: Bool = false,
   save: Save? = none,
+  // What has been read, and is waiting for other files' saves to end.
+  held_back: File? = none,
+  // When `files` fell behind this file. It isn't behind while it says that it's being written.
+  behind_since: MonotonicTime? = none,
 }
 
 pub type Sources {
@@ -59,7 +61,7 @@ pub fn Sources.open(names: [cli.File]) -> Sources {
 
   // The first `refresh` reads every file that isn't open for writing.
   now = Clock.monotonic()
-  save = Save { began: now, last_change: now - settle_time, next_look: now, is_open: false }
+  save = Save { last_change: now - settle_time, next_look: now, is_open: false }
   files = names.map(name => being_written(name))
   Sources { files, sources: names.map(name => Source { name, stat: stat_of(name), save }), watcher }
 }
@@ -115,13 +117,23 @@ fn Source.note(edit self, kind: unix.ChangeKind, now: MonotonicTime) {
 
   // A stream of changes mustn't put off the look that marks the file as being written.
   next_look = @save?.next_look else (now + settle_time)
-  @save = Save { began: @save?.began else now, last_change: now, next_look, is_open }
+  if @save is none { @fall_behind(now) }
+  @save = Save { last_change: now, next_look, is_open }
   @stat = stat_of(@name)
 }
+
+fn Source.fall_behind(edit self, now: MonotonicTime) { @behind_since = @behind_since else now }
 
 // Notes a change that no event has reported.
 fn Source.poll(edit self, now: MonotonicTime) {
   if stat_of(@name) != @stat { @note(:metadata_changed, now) }
+}
+
+// Whether each file that's known to be in the middle of a save stops the checking there.
+pub spec fn Sources.shows_every_save(self) -> Bool {
+  every index, source in @sources {
+    if source.save is not none { index < @files.size and @files[index].blocker is not none }
+  }
 }
 
 // Reads the files whose saves are over. Returns whether `files` changed.
@@ -129,31 +141,55 @@ pub fn Sources.refresh(edit self) -> Bool {
   claim result or @files == old @files
 
   // One file's new text is never put together with the old text of another that's being saved.
-  claim if result {
-    every index, source in @sources {
-      if source.save is not none { @files[index].blocker is not none }
-    }
-  }
+  claim if result { @shows_every_save() }
 
   now = Clock.monotonic()
   if now >= @next_poll { @poll(now) }
 
-  var has_changed = false
-  for index, edit source in @sources {
+  for edit source in @sources {
     if now < (source.save?.next_look else continue) { continue }
 
     // The watch begins before the read, so that no write can come unseen between the two.
     if @watcher is some(watcher) { source.watch(watcher) }
+    source.look(now)
+  }
 
-    // A file that has no events, or has had none until this watch, isn't quiet for that reason.
-    source.poll(now)
-    save = source.save else panic("only a read ends a save")
-    file = source.read_if_saved(save, now) else {
-      source.save = Save { ..save, next_look: now + settle_time }
-      if now - save.began < patience { continue }
-      being_written(source.name)
-    }
+  if not @should_catch_up(now) { return false }
 
+  // Another file's save may have begun, with no event or with one that's still on its way.
+  for edit source in @sources { source.poll(Clock.monotonic()) }
+  @should_catch_up(now) and @catch_up()
+}
+
+fn Source.look(edit self, now: MonotonicTime) {
+  // A file that has no events, or has had none until its watch, isn't quiet for that reason.
+  @poll(now)
+  save = @save else panic("only a read ends a save")
+  if @read_if_saved(save, now) is some(file) {
+    @held_back = file
+    @fall_behind(now)
+  } else {
+    @save = Save { ..save, next_look: now + settle_time }
+  }
+}
+
+// Whether `files` is behind, and has no save left to wait for or has waited long enough.
+fn Sources.should_catch_up(self, now: MonotonicTime) -> Bool {
+  since = @sources.filter_map(source => source.behind_since).min() else return false
+  now - since >= patience
+    or not @sources.any(source => source.behind_since is not none and source.save is not none)
+}
+
+// Returns whether `files` changed.
+fn Sources.catch_up(edit self) -> Bool {
+  claim result or @files == old @files
+  claim @shows_every_save()
+
+  var has_changed = false
+  for index, edit source in @sources {
+    source.behind_since = none
+    latest = source.held_back.take()
+    file = if source.save is none { latest else continue } else { being_written(source.name) }
     if file != @files[index] {
       @files[index] = file
       has_changed = true

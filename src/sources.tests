@@ -223,7 +223,7 @@ test "files that are saved together are never believed half old and half new" (
   bounds = [0, min(cuts.0, cuts.1), max(cuts.0, cuts.1), proof_words.size]
   for index in [0, 1, 2].sorted_by(each => turns[each].rank) {
     path: Path = "./{three_names[index]}"
-    text = proof_words[bounds[index]..bounds[index + 1]].join(" ")
+    text = proof_words[bounds[index]..bounds[index + 1]].join(" ") + "\n"
     versions += sources.versions_within(Duration.from_ms(turns[index].pause_ms))
     if turns[index].open_ms is some(open_ms) {
       writer = begin_save(path)
@@ -239,4 +239,18 @@ test "files that are saved together are never believed half old and half new" (
   for index, file in sources.files {
     expect file.statements.size == bounds[index + 1] - bounds[index]
   }
+}
+
+test "other files' saves hold one back for only a second, however they overlap" {
+  is_one_long_save = each(false, true)
+  var sources = watching_three(), versions = List<Text>()
+  io.save("a.v", "new.")
+  for turn in 0..55 {
+    // Taking turns, each file is quiet for long enough to be read, but never both at once.
+    io.save(if is_one_long_save or turn % 8 < 4 { "b.v" } else { "c.v" }, "more.")
+    versions += sources.versions_within(20ms)
+    if turn == 30 { expect versions.is_empty() }
+  }
+
+  expect versions.first()?.starts_with("new.") == true
 }
