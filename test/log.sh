@@ -1,18 +1,62 @@
 #!/bin/sh
-# Sends the log to a pipe that nobody is reading, which is what `2>&1 | less` comes to.
+# Sends the log to a pipe that nobody is reading, which is what `2>&1 | less` comes to, and then
+# gives the watcher each kind of thing that it logs.
 set -eu
 . "$(dirname "$0")/helpers.sh"
 
+cat > checker <<'END'
+#!/bin/sh
+while read -r line; do
+  id=${line#*\"id\":}; id=${id%%[,\}]*}
+  result=ok
+  case $line in
+    *'"cancel"'*) continue ;;
+    *wrong*) result=rejected ;;
+    *hang*) sleep 300 ;;
+    *chat*) seq 100000 ;;
+    *flood*) yes "$(printf '%0900d' 0)" | head -50000 ;;
+  esac
+  echo "{\"id\":$id,\"result\":\"$result\"}"
+done
+END
+chmod +x checker
+
 mkfifo pipe
 exec 3<> pipe
-dd if=/dev/zero of=pipe oflag=nonblock bs=4096 2> /dev/null || true
 : > log
 
-echo 'Claim 1 = 1.' > a.v
-"$PROGRAM" watch --demo a.v 2> pipe 3<&- &
-watcher=$!
-trap 'kill $watcher 2> /dev/null || true' EXIT
-wait_for shows 'state: complete'
+start_unread() {
+  dd if=/dev/zero of=pipe oflag=nonblock bs=4096 2> /dev/null || true
+  "$PROGRAM" watch --checker ./checker "$@" a.v 2> pipe 3<&- &
+  watcher=$!
+  trap 'kill $watcher 2> /dev/null || true' EXIT
+}
 
-echo 'Claim 1 = 2.' > a.v
-wait_for shows 'state: rejected'
+stop() { kill -TERM $watcher; wait $watcher || test $? = 143; shows 'state: stopped'; }
+
+# save TEXT LINE: saves the file, and waits for that line of the status.
+save() { echo "$1" > a.v; wait_for shows "$2"; }
+
+start_unread --timeout 1s
+wait_for shows 'state: waiting'
+save 'one.' 'state: complete'
+save 'wrong.' 'state: rejected'
+save 'hang.' 'state: stuck'
+save 'one. (*' 'state: waiting'
+rm .uptohere/status; mkdir -p .uptohere/status/taken; sleep 1.5; rm -r .uptohere/status/taken
+save 'one. two.' 'checked: 2 of 2'
+stop
+
+# The lines are kept for when the reader comes back, up to a limit.
+echo 'chat.' > a.v
+start_unread
+wait_for shows 'checked: 1 of 1'
+save 'chat. flood.' 'checked: 2 of 2'
+cat pipe >> log 3<&- &
+wait_for grep -aq 'lines of the log were dropped' log
+test "$(grep -ac 'the checker said: [1-9]' log)" = 100000
+save 'chat. wrong.' 'state: rejected'
+wait_for grep -aq '^a.v:1:7: rejected' log
+stop
+exec 3<&-
+wait
