@@ -44,6 +44,9 @@
   later, along with all that it started.
 - A line from the checker that isn't an answer is logged and ignored. One of over 64 MiB gets the
   checker restarted. Its standard error is the watcher's.
+- The watcher doesn't wait for its log to be read. It keeps 16 MiB of lines, then drops them and says
+  how many, and gives the last ones a second when it ends. A checker that blocks on its own standard
+  error counts as hung.
 - A file is read once it has been quiet for 50 ms and nobody has it open for writing, or has been
   quiet for 10 s regardless. If that takes over a second, it's shown as being written. At the start,
   the files count as having been quiet for 50 ms.

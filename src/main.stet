@@ -3,6 +3,7 @@ import io
 import sockets
 import system
 import ./checker { Program }
+import ./log_queue { Backlog, LogQueue }
 import ./stand_in
 import ./status_file { StatusFile }
 import ./watcher
@@ -72,8 +73,10 @@ fn main() -> u8 {
     return 0
   }
 
-  (exit_code, received) =
-    sockets.until_signal([:int, :term, :hup], checker.grace * 5, () => watch(files, options))
+  (exit_code, received) = sockets.until_signal([:int, :term, :hup], checker.grace * 5, () => {
+    with Log, Backlog = LogQueue.new() { log_queue.write_during(() => watch(files, options)) }
+  })
+
   if received is some(signal) { Signals.exit_with_signal(signal) }
   exit_code
 }
