@@ -75,3 +75,17 @@ status=0
 "$PROGRAM" watch --checker ./nowhere a.v 2> error || status=$?
 test $status = 1
 grep -q "can't run ./nowhere" error
+
+# Ctrl-Z leaves the lock held, so the status can't go on marking what may now be edited. `timeout`
+# gives the watcher a process group, as a shell would, without which the signal may be ignored.
+echo 'Claim 1 = 1.' > c.v
+timeout 200 sh -c 'echo $$ > pid; exec "$PROGRAM" watch --demo c.v' 2>> log &
+wait_for shows 'frontier: c.v:1:12'
+watcher=$(cat pid)
+kill -TSTP $watcher
+wait_for grep -q '^State:.T' "/proc/$watcher/status"
+echo 'Claim 1 = 2.' > c.v
+suspended=$(cat .uptohere/status)
+kill -CONT $watcher
+test "$suspended" = 'state: stopped'
+wait_for shows 'state: rejected'
