@@ -2,6 +2,7 @@
 import exec { Script }
 import streams
 import tasks
+import unix
 import server/scenarios {
   HostProcess, becomes_true, consistently, read_file, run_command, set_disk_fault, start_command,
   write_file,
@@ -506,5 +507,15 @@ test "moving a statement to the next file rewinds nothing, if the two are saved 
     write_file("b.v", "two. three.")
     expect_status(2s, ["state: complete", "file: 2 of 2 in b.v"])
     expect lines_in("requests") == ["check one.", "check two.", "check three."]
+  })
+}
+
+test "a watcher marks nothing once any usual signal has ended or suspended it" with scenarios {
+  signal: unix.SignalKind = each(:int, :term, :hup, :quit, :xcpu, :tstp)
+  with_files("Let x = 1.", each("", "Think 5000."), () => {
+    process = start_demo()
+    expect_status(1s, ["frontier: a.v:1:10"])
+    process.signal(signal)
+    expect becomes_true(100ms, () => status_text() == "state: stopped\n")
   })
 }
