@@ -2,6 +2,7 @@ import cli
 import io
 import sockets
 import system
+import unix
 import ./checker { Program }
 import ./log_queue { Backlog, LogQueue }
 import ./stand_in
@@ -34,6 +35,8 @@ WatchOptions is cli.Cli {
   timeout as "--timeout DURATION"
   state as "--state FOLDER"
 }
+
+const stop_signals: List<unix.SignalKind> = [:int, :term, :hup, :quit, :xcpu]
 
 fn watch(files: [cli.File], options: WatchOptions) -> u8 {
   folder: Path = if options.state is some(state) { state.path() } else { ".uptohere" }
@@ -73,7 +76,7 @@ fn main() -> u8 {
     return 0
   }
 
-  (exit_code, received) = sockets.until_signal([:int, :term, :hup], checker.grace * 5, () => {
+  (exit_code, received) = sockets.until_signal(stop_signals, checker.grace * 5, () => {
     with Log, Backlog = LogQueue.new() { log_queue.write_during(() => watch(files, options)) }
   })
 

@@ -510,12 +510,25 @@ test "moving a statement to the next file rewinds nothing, if the two are saved 
   })
 }
 
-test "a watcher marks nothing once any usual signal has ended or suspended it" with scenarios {
-  signal: unix.SignalKind = each(:int, :term, :hup, :quit, :xcpu, :tstp)
+test "a watcher marks nothing once any usual signal has ended it" with scenarios {
+  signal: unix.SignalKind = each(:int, :term, :hup, :quit, :xcpu)
   with_files("Let x = 1.", each("", "Think 5000."), () => {
     process = start_demo()
     expect_status(1s, ["frontier: a.v:1:10"])
     process.signal(signal)
     expect becomes_true(100ms, () => status_text() == "state: stopped\n")
+  })
+}
+
+// The simulated machine resumes a process as soon as it suspends itself.
+test "after Ctrl-Z the files are read again, and the checker's work is kept" with scenarios {
+  with_files("Think 20000. Think 20000.", "Claim 1 = 1.", () => {
+    process = start_demo()
+    expect_status(21s, ["checked: 1 of 3"])
+    _ = tasks.sleep(10s)
+    write_file("b.v", "Claim 1 = 2.")
+    process.signal(:tstp)
+    expect_status(11s, ["state: rejected", "checked: 2 of 3"])
+    expect not process.stderr().contains("rewinding")
   })
 }

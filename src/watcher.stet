@@ -1,7 +1,9 @@
 // The event loop, which joins the files, the session, the checker and the status file.
 import cli
+import sockets { SignalQueue }
 import system
 import tasks
+import unix
 import ./checker { Checker, Program }
 import ./document
 import ./session { Session }
@@ -48,6 +50,13 @@ pub fn run(options: Options, take status_file: StatusFile) {
     text == status.stopped or (last status.render returned rendered and rendered == text)
   }
 
+  // It takes the marks away before it suspends itself, and before it ends.
+  claim before ProcessControl.signal(_, _) {
+    last StatusFile.show(text: shown) returned _ and shown == status.stopped
+  }
+
+  claim last StatusFile.show(text: shown) returned _ and shown == status.stopped
+
   var watcher = Watcher {
     sources: Sources.open(options.files),
     session: Session.new(),
@@ -56,7 +65,7 @@ pub fn run(options: Options, take status_file: StatusFile) {
     status_file,
   }
 
-  watcher.keep_in_step() catch e {
+  watcher.work_between_suspensions(options.files) catch e {
     watcher.stop()
     if tasks.is_canceled() { return }
     fail e
@@ -70,13 +79,31 @@ fn Watcher.stop(edit self) {
   @checker.shut_down()
 }
 
-fn Watcher.keep_in_step(edit self) {
+fn Watcher.work_between_suspensions(edit self, files: [cli.File]) {
+  loop {
+    sockets.receive_signals([:tstp], ctrl_z => @keep_in_step(ctrl_z))
+    if tasks.is_canceled() { return }
+
+    // The signal isn't being caught now, so it does whatever it would have done. The first process
+    // of a container can't be suspended.
+    @status_file.show(status.stopped)
+    if Process.pid() > 1 { _ = ProcessControl.signal(Process.pid(), :tstp) }
+
+    // What was read may be hours old, so nothing is marked until it has been read again.
+    @sources = Sources.open(files)
+    @session.load(document.texts(@sources.files))
+  }
+}
+
+// Runs until the task is canceled or Ctrl-Z is pressed.
+fn Watcher.keep_in_step(edit self, ctrl_z: SignalQueue) {
   while not tasks.is_canceled() {
     @load_saves()
     @send_requests()
     if Clock.monotonic() >= @status_time() { @show_status() }
-    @wait()
+    signal = @wait(ctrl_z)
     while @checker.next_event() is some(event) { @handle(event) }
+    if signal is not none { return }
   }
 }
 
@@ -87,13 +114,18 @@ fn Watcher.load_saves(edit self) {
   @show_status()
 }
 
-fn Watcher.wait(edit self) {
+fn Watcher.wait(edit self, signals: SignalQueue) -> unix.SignalKind? {
   checker_time = @checker.wake_time(@session.has_work())
   wake_time = min(min(@status_time(), @sources.wake_time()), checker_time)
   time_left = max(wake_time - Clock.monotonic(), 0s)
-  (_, changes) =
-    tasks.race(() => @checker.wait(), () => tasks.limit_waits(time_left, () => @sources.wait()))
+  (_, changes, signal) = tasks.race(
+    () => @checker.wait(),
+    () => tasks.limit_waits(time_left, () => @sources.wait()),
+    () => signals.next(),
+  )
+
   @sources.note(changes)
+  signal
 }
 
 fn Watcher.send_requests(edit self) {
