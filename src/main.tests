@@ -532,3 +532,15 @@ test "after Ctrl-Z the files are read again, and the checker's work is kept" wit
     expect not process.stderr().contains("rewinding")
   })
 }
+
+test "an old status that's put back, as by git, doesn't stay" with scenarios {
+  with_files("Claim 1 = 1.", "", () => {
+    _ = start_demo()
+    expect_status(1s, ["state: complete"])
+    old_status = status_text()
+    write_file("a.v", "Claim 1 = 2.")
+    expect_status(1s, ["state: rejected"])
+    write_file(".uptohere/status", old_status)
+    expect_status(1100ms, ["state: rejected", "checked: 0 of 1"])
+  })
+}
