@@ -55,5 +55,7 @@
   have half of its save read.
 - What inotify can't report, such as a save over NFS, is found within about half a second by the
   file's size, time and inode. Such a save is missed if it keeps all three.
+- A watcher removes the old status as it starts. One that something else changes or removes is put
+  right within a second.
 - If the status can't be written, the old one is removed if it can be, and the watcher goes on and
   keeps trying.

@@ -8,13 +8,16 @@ pub type StatusFile {
   lock: io.Lock,
   // The folder that's locked, which its path may no longer lead to.
   locked: io.Stat?,
-  // What the file holds, or none if the last write failed.
-  shown: Text? = "",
+  has_write_failed: Bool = false,
 }
 
 // Fails with `busy` if another watcher has the folder.
 pub fn StatusFile.open(folder: Path) -> StatusFile {
-  StatusFile { folder, lock: lock_folder(folder), locked: io.stat(folder) }
+  lock = lock_folder(folder)
+
+  // The lock would vouch for what an earlier watcher left. If this fails, `show` will say why.
+  io.remove(path_in(folder), durable: false) catch _ {}
+  StatusFile { folder, lock, locked: io.stat(folder) }
 }
 
 fn lock_folder(folder: Path) -> io.Lock {
@@ -31,9 +34,12 @@ pub fn path_in(folder: Path) -> Path { "{folder}/status" }
 pub fn StatusFile.show(edit self, text: Str) {
   @write(text) catch e {
     if tasks.is_canceled() { return }
-    if @shown is not none { Log.line("can't write the status: {e}") }
-    @shown = none
+    if not @has_write_failed { Log.line("can't write the status: {e}") }
+    @has_write_failed = true
+    return
   }
+
+  @has_write_failed = false
 }
 
 fn StatusFile.write(edit self, text: Str) {
@@ -41,11 +47,11 @@ fn StatusFile.write(edit self, text: Str) {
   if not (io.stat(@folder) is some(now) and @locked is some(then) and now.is_same_file(then)) {
     @lock = lock_folder(@folder)
     @locked = io.stat(@folder)
-    @shown = ""
   }
 
   path = path_in(@folder)
-  if @shown == text and io.exists(path) { return }
+  is_right = holds(path, text) catch _ { false }  // What can't be read is written again.
+  if is_right { return }
 
   // It's rebuilt at each start, so it needn't outlast a power cut.
   io.save(path, text, durable: false) catch e {
@@ -53,6 +59,10 @@ fn StatusFile.write(edit self, text: Str) {
     io.remove(path, durable: false)
     fail e
   }
+}
 
-  @shown = text
+// Anything may have been put at that name, even a named pipe, whose read could wait forever.
+fn holds(path: Path, text: Str) -> Bool {
+  stat = io.stat(path) else return false
+  stat.kind is :file and stat.size == text.size and io.read(path) == text.bytes
 }

@@ -16,7 +16,7 @@ pub data Options { files: List<cli.File>, program: Program, timeout: Duration }
 // A fast checker would otherwise spend its time waiting for the status to be written.
 const status_interval = 50ms
 
-// How often to try again a status that couldn't be written, or was removed.
+// How often to try again a status that couldn't be written, or was removed or replaced.
 const refresh_interval = 1s
 
 type Watcher {
