@@ -66,10 +66,13 @@ all_gone
 # Even SIGKILL leaves nothing running, and the lock then shows that the status is stale.
 start --checker ./checker --arg=--quiet a.v
 wait_for shows 'state: complete'
-if flock -n .uptohere/ true; then echo "the folder isn't locked"; exit 1; fi
+if flock -sn .uptohere/ true; then echo "the folder isn't locked"; exit 1; fi
 kill -KILL $watcher
 wait_for all_gone
-wait_for flock -n .uptohere/ true
+wait_for flock -sn .uptohere/ true
+
+# A script that asks at the same moment as another gets the same answer.
+flock -sn .uptohere/ flock -sn .uptohere/ true
 
 status=0
 "$PROGRAM" watch --checker ./nowhere a.v 2> error || status=$?
