@@ -7,6 +7,22 @@
   small adapter.
 - **What if a statement hangs the checker every time?** Retrying forever would keep the checker
   from ever being ready. The statement gets two tries, and then waits for an edit.
+- **Which spaces matter in that language?** SPEC.md says that edits to comments rewind nothing, but
+  adding one inside a statement can. `[1; 2 (* why *)]`, `[a | b] (* why *); auto` and
+  `[(* why *)-1]` each differ from the text without the comment. Ignoring more spaces would risk
+  joining two tokens, such as `[` and `|`, and so marking a statement that the checker never saw.
+  That risk exists already between a name and a symbol: `A *(* why *)m` is sent as `A *m`. Both
+  need the language's own list of tokens.
+- **Should it follow Rocq more closely?** `auto... Qed.` is one statement here, and `(* "*)" *)`
+  closes at its first `*)`. Rocq ends a statement at `...`, and reads strings inside comments.
+- **Is a file that's open but quiet for 10 s finished?** It's taken to be, or an editor that keeps
+  files open would never be checked. But a generator that's silent for that long has its empty
+  output read, which rewinds the files after it, and the status may say `complete` meanwhile.
+- **Will people watch files that are another user's, or on NFS?** There a pause of just 50 ms can do
+  that, in a save that makes a new file at the name, or in any save from another machine. A longer
+  wait for such files would make it rarer, and delay every save.
+- **What if the checker can't be started again,** as while it's being rebuilt? The watcher exits
+  with 1, as it does at the start. It could instead keep trying.
 
 ## Rules that must always hold
 1. A statement is marked checked only if it, and everything before it, match what the checker
@@ -17,14 +33,17 @@
 5. A checker that hangs or dies is restarted and brought back to the frontier, and none of its
    processes is left behind.
 6. No save is missed, however my editor writes the file.
+7. A watcher that I've stopped with Ctrl-C or Ctrl-Z marks nothing, and a paused terminal doesn't
+   stop it from watching.
 
 ## Other rules
 - A space inside a statement counts, so `a+b` and `a + b` differ, and so does a comment that's added
   there with a space beside it. How much space never counts, nor does one after `(`, or before `)`,
-  `,`, `;` or the closing period, unless dropping it would join two tokens.
+  `,`, `;` or the closing period, unless dropping it could join two tokens, as with any symbol but
+  a parenthesis or a comma before `;`.
 - A comment that touches two letters, or two symbols other than parentheses and commas, counts as a
   space. So `[(* why *)-1]` differs from `[-1]`.
-- The second period of `..` doesn't end a statement. A quote inside a comment means nothing.
+- A period straight after another doesn't end a statement. A quote inside a comment means nothing.
 - A statement, a comment or a string can't run on into the next file. Nothing after an unfinished
   one is checked, nor after a statement that isn't UTF-8. A comment may hold any bytes.
 - The checker isn't told which file a statement is in, so moving one across the boundary between two
@@ -54,7 +73,9 @@
   open only from a write that inotify reports until its next close, so a writer that pauses there may
   have half of its save read.
 - What inotify can't report, such as a save over NFS, is found within about half a second by the
-  file's size, time and inode. Such a save is missed if it keeps all three.
+  file's size, time and inode. Such a save is missed if it keeps all three, as a write through a
+  memory mapping can until the file is closed.
+- The folder for `--state` can't hold the checker, nor a link to a file outside it that's watched.
 - A watcher removes the old status as it starts. One that something else changes or removes is put
   right within a second.
 - If the status can't be written, the old one is removed if it can be, and the watcher goes on and
