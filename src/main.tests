@@ -544,3 +544,47 @@ test "an old status that's put back, as by git, doesn't stay" with scenarios {
     expect_status(1100ms, ["state: rejected", "checked: 0 of 1"])
   })
 }
+
+// Starts the recording checker on one file, and waits until all of it is checked.
+fn with_checked(source: Str, scene: fn()) {
+  with_recording_checker(source, "", () => {
+    expect_status(2s, ["state: complete"])
+    scene()
+  })
+}
+
+test "a comment just inside a bracket rewinds nothing" with scenarios {
+  with_checked("f [a; b]. next.", () => {
+    for source in ["f [a; b (* why *)]. next.", "f [ (* why *) a; b ]. next."] {
+      write_file("a.v", source)
+      expect consistently(2s, () => shows(["state: complete", "checked: 2 of 2"]))
+      expect shows(["frontier: a.v:1:{source.size}"])
+    }
+
+    expect lines_in("requests") == ["check f [a; b].", "check next."]
+  })
+}
+
+test "the checker gets the text without the gaps at brackets and semicolons" with scenarios {
+  plain = `split; [a | b]; idtac "s"; f {α} ["s"] [g (x)].`
+  remarked =
+    `split; [a | b] (* 1 *); idtac "s" (* 2 *); f { (* 3 *) α } [ "s" (* 4 *)] [g (x) (* 5 *)].`
+  with_checked(each(plain, remarked), () => {
+    write_file("a.v", remarked)
+    expect consistently(2s, () => shows(["state: complete"]))
+    expect lines_in("requests") == ["check {plain}"]
+  })
+}
+
+test "a space between a bracket and another symbol rewinds" with scenarios {
+  (before, after, sent) = each(
+    ("f [| a |].", "f [ | a | ].", "f [ | a | ]."),
+    ("f [[1]].", "f [ [1] ].", "f [ [1] ]."),
+    ("f [-1].", "f [(* why *)-1].", "f [ -1]."),
+  )
+  with_checked("{before} next.", () => {
+    write_file("a.v", "{after} next.")
+    _ = tasks.sleep(2s)
+    expect lines_in("requests")[2..] == ["undo 0", "check {sent}", "check next."]
+  })
+}
