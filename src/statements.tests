@@ -109,3 +109,63 @@ test "with no comments, only white space is ever dropped" (bytes: List<u8>) {
   expect kept.bytes.filter(byte => not byte.is_space())
     == source.filter(byte => not byte.is_space())
 }
+
+// An operand is a name, a number, a string or a parenthesis.
+table Token     | text: Str   | is_operand: Bool {
+  latin         | "ab"        | true
+  primed        | "_x'"       | true
+  greek         | "α"         | true
+  subscripted   | "x₁"        | true
+  chinese       | "定理"      | true
+  hindi         | "का"        | true
+  double_struck | "𝔸"         | true
+  number        | "1.5"       | true
+  string        | "\"[ s ]\"" | true
+  open          | "("         | true
+  close         | ")"         | true
+  open_bracket  | "["         | false
+  close_bracket | "]"         | false
+  open_brace    | "\{"        | false
+  close_brace   | "}"         | false
+  semicolon     | ";"         | false
+  comma         | ","         | false
+  bar           | "|"         | false
+  minus         | "-"         | false
+  dots          | ".."        | false
+  arrow         | "→"         | false
+  for_all       | "∀"         | false
+  negation      | "¬"         | false
+  white_bracket | "⟧"         | false
+  emoji         | "🙂"        | false
+}
+
+// The places that README.md lists for brackets, braces and semicolons.
+fn is_listed(left: Token, right: Token) -> Bool {
+  (left is :open_bracket | :open_brace and right.is_operand)
+    or (left.is_operand and right is :close_bracket | :close_brace)
+    or (left is :close_bracket | :close_brace | :string and right is :semicolon)
+}
+
+test "no gap counts in a listed place, and a space beside a bracket counts in any other" {
+  for left in Token.all {
+    for right in Token.all {
+      joined = "({left.text}{right.text})."
+      spaced = "({left.text} {right.text})."
+      for gap in [" ", "\r\n\t", " (* why *)", "(* why *) ", "(* a *) (* (* b *) *)", "(**)"] {
+        found = texts("({left.text}{gap}{right.text}).")
+        if is_listed(left, right) {
+          expect found == [joined]
+        } else if gap != "(**)"
+            and left is not :open
+            and right is not :close | :comma | :semicolon {
+          expect found == [spaced]
+        }
+      }
+    }
+  }
+}
+
+test "before a semicolon, a space counts after any other symbol of ASCII" {
+  symbol = each("|", "-", "[", "\{", ";", "*")
+  expect texts("a{symbol} ; b.") == ["a{symbol} ; b."]
+}
