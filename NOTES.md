@@ -7,12 +7,7 @@
   small adapter.
 - **What if a statement hangs the checker every time?** Retrying forever would keep the checker
   from ever being ready. The statement gets two tries, and then waits for an edit.
-- **Which spaces matter in that language?** SPEC.md says that edits to comments rewind nothing, but
-  adding one inside a statement can. `[1; 2 (* why *)]`, `[a | b] (* why *); auto` and
-  `[(* why *)-1]` each differ from the text without the comment. Ignoring more spaces would risk
-  joining two tokens, such as `[` and `|`, and so marking a statement that the checker never saw.
-  That risk exists already between a name and a symbol: `A *(* why *)m` is sent as `A *m`. Both
-  need the language's own list of tokens.
+- **Should a comment keep a name and a symbol apart?** `A *(* why *)m` is sent as `A *m`.
 - **Should it follow Rocq more closely?** `auto... Qed.` is one statement here, and `(* "*)" *)`
   closes at its first `*)`. Rocq ends a statement at `...`, and reads strings inside comments.
 - **Is a file that's open but quiet for 10 s finished?** It's taken to be, or an editor that keeps
@@ -28,7 +23,7 @@
 1. A statement is marked checked only if it, and everything before it, match what the checker
    accepted.
 2. A save rewinds only to the first statement that really changed, even if the checker was busy.
-3. Editing a comment rewinds nothing.
+3. Editing a comment rewinds nothing, nor does adding one in a place that README.md lists.
 4. A late answer about text that I've replaced neither marks nor blames my new text.
 5. A checker that hangs or dies is restarted and brought back to the frontier, and none of its
    processes is left behind.
@@ -37,12 +32,10 @@
    stop it from watching.
 
 ## Other rules
-- A space inside a statement counts, so `a+b` and `a + b` differ, and so does a comment that's added
-  there with a space beside it. How much space never counts, nor does one after `(`, or before `)`,
-  `,`, `;` or the closing period, unless dropping it could join two tokens, as with any symbol but
-  a parenthesis or a comma before `;`.
-- A comment that touches two letters, or two symbols other than parentheses and commas, counts as a
-  space. So `[(* why *)-1]` differs from `[-1]`.
+- How much space there is never counts. At a bracket, a name is made of Unicode's letters, marks and
+  numbers, `_` and `'`. Elsewhere, all that's outside ASCII counts as a letter, and so does a period.
+- Outside the places that README.md lists, a comment that touches two letters or two symbols counts
+  as a space, unless one of them is a parenthesis or a comma.
 - A period straight after another doesn't end a statement. A quote inside a comment means nothing.
 - A statement, a comment or a string can't run on into the next file. Nothing after an unfinished
   one is checked, nor after a statement that isn't UTF-8. A comment may hold any bytes.

@@ -125,7 +125,7 @@ proof fn rest_is_kept(rest: [u8], text: [u8], gap: Gap) {
           and not (follows_period and gap is :nothing) {
         rest_is_kept(rest[1..], [], :nothing)
       } else {
-        rest_is_kept(rest[size..], extended(text, gap, rest[..size]), :nothing)
+        rest_is_kept(rest[size..], spaced(text, gap, first_of(rest)) + rest[..size], :nothing)
       }
     }
   }
@@ -170,7 +170,7 @@ proof fn reads_alike(before: [u8], gap: [u8], new_gap: [u8], after: [u8], text: 
       gap,
       new_gap,
       after,
-      extended(text, so_far, before[..size]),
+      spaced(text, so_far, first_of(before)) + before[..size],
       :nothing,
     )
   }

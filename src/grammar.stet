@@ -33,12 +33,23 @@ spec fn read_on(rest: [u8], text: [u8], gap: Gap) -> [[u8]?] {
     return if is_utf8(whole) { [some(whole)] + read_on(rest[1..], [], :nothing) } else { [none] }
   }
 
-  read_on(rest[size..], extended(text, gap, rest[..size]), :nothing)
+  read_on(rest[size..], spaced(text, gap, first_of(rest)) + rest[..size], :nothing)
 }
 
-spec fn extended(text: [u8], gap: Gap, piece: [u8]) -> [u8] {
-  is_spaced = text.size > 0 and piece.size > 0 and needs_space(text[text.size - 1], gap, piece[0])
-  if is_spaced { text + [' '] + piece } else { text + piece }
+// The statement so far, with any space that the gap before its next character leaves.
+spec fn spaced(text: [u8], gap: Gap, next: Char) -> [u8] {
+  if text.size > 0 and needs_space(last_of(text), gap, next) { text + [' '] } else { text }
+}
+
+// The character that these bytes begin with.
+pub spec fn first_of(bytes: [u8]) -> Char {
+  if bytes.size == 0 or not utf8_whole(bytes, 0) { return replacement_char }
+  Char.of(u32(utf8_point(bytes, 0))) else replacement_char
+}
+
+// The last character that begins in these bytes.
+pub spec fn last_of(bytes: [u8]) -> Char {
+  first_of(bytes[(bytes.find_last_where(byte => byte < 0x80 or byte >= 0xC0) else 0)..])
 }
 
 spec fn opens_comment(rest: [u8]) -> Bool { rest.size >= 2 and rest[0] == '(' and rest[1] == '*' }

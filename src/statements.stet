@@ -2,6 +2,8 @@
 // the same if their texts are equal, and that text is also what the checker gets.
 part grammar, comments
 
+import unicode
+
 // Both count from 1, and the column counts characters.
 pub data Position { line: Int = 1, column: Int = 1 }
 
@@ -75,8 +77,10 @@ fn Scanner.next_statement(edit self) -> Statement? {
     // The last period of `..` ends nothing.
     follows_period = text.last() == '.'
     is_closing = byte == '.' and @is_at_gap() and not (follows_period and gap is :nothing)
-    if text.last() is some(before) {
-      if (if is_closing { follows_period } else { needs_space(before, gap, byte) }) {
+    if gap is not :nothing and not text.is_empty() {
+      before = last_char(text)
+      after = char_at(@source, from)
+      if (if is_closing { follows_period } else { needs_space(before, gap, after) }) {
         text.push(' ')
       }
     }
@@ -151,7 +155,7 @@ fn Scanner.advance(edit self, count: Int) {
   for byte in @source[@at..@at + count] {
     if byte == '\n' {
       @position = Position { line: @position.line + 1 }
-    } else if (byte & 0xC0) != 0x80 {
+    } else if begins_char(byte) {
       @position.column += 1
     }
   }
@@ -163,25 +167,54 @@ fn Scanner.is_at_end(self) -> Bool { @at >= @source.size }
 fn Scanner.sees(self, text: [u8]) -> Bool { @source[@at..].starts_with(text) }
 fn Scanner.is_at_gap(self) -> Bool { @is_at_end() or @source[@at].is_space() or @sees("(*") }
 
+// This stands for bytes that aren't UTF-8, whose statement is never sent.
+const replacement_char: Char = '\u{FFFD}'
+
+fn char_at(bytes: [u8], at: Size) -> Char {
+  claim if at <= bytes.size { result == first_of(bytes[at..]) }
+
+  if bytes.decode_char(at) is some((char, _)) { char } else { replacement_char }
+}
+
+fn last_char(bytes: [u8]) -> Char {
+  claim result == last_of(bytes)
+
+  char_at(bytes, bytes.find_last_where(byte => begins_char(byte)) else 0)
+}
+
+fn begins_char(byte: u8) -> Bool { (byte & 0xC0) != 0x80 }
+
 // Adding a comment mustn't change a statement's text, and dropping one mustn't join two tokens.
 // People put a space beside a new comment, so that's dropped too where layout usually has none.
-fn needs_space(before: u8, gap: Gap, after: u8) -> Bool {
+fn needs_space(before: Char, gap: Gap, after: Char) -> Bool {
   // No token is cut in two.
   claim if gap is :nothing { not result }
 
+  // Nothing counts between a bracket and its operand, or between two tactics.
+  claim if is_listed_place(before, after) { not result }
+
   // No two names or operators run together, and no mark of a comment appears.
-  claim if gap is not :nothing and is_name_byte(before) and is_name_byte(after) { result }
-  claim if gap is not :nothing and is_operator_byte(before) and is_operator_byte(after) { result }
+  claim if gap is not :nothing and may_be_name(before) and may_be_name(after) { result }
+  claim if gap is not :nothing and is_operator(before) and is_operator(after) {
+    result or (before is ']' | '}' and after == ';')
+  }
+
   claim if gap is not :nothing and (before, after) is ('(', '*') | ('*', ')') { result }
 
   // A comment alone doesn't count between a name and an operator.
-  claim if gap is :comment and is_name_byte(before) and is_operator_byte(after) { not result }
-  claim if gap is :comment and is_operator_byte(before) and is_name_byte(after) { not result }
+  claim if gap is :comment and may_be_name(before) and is_operator(after) { not result }
+  claim if gap is :comment and is_operator(before) and may_be_name(after) { not result }
 
-  // White space counts, except just inside a parenthesis and before a separator.
-  claim if gap is :blank and before != '(' and after is not ')' | ',' | ';' { result }
+  // White space counts, except in those places, just inside a parenthesis and before a separator.
+  claim if gap is :blank and before != '(' and after is not ')' | ',' | ';' {
+    result == not is_listed_place(before, after)
+  }
+
   claim if (before == '(' and after != '*') or (after is ')' | ',' and before != '*') { not result }
 
+  if before is '[' | '{' and is_operand(after) { return false }
+  if after is ']' | '}' and is_operand(before) { return false }
+  if after == ';' and before is ']' | '}' | '"' { return false }
   match gap {
     :nothing => false
     :comment => would_join(before, after)
@@ -189,21 +222,43 @@ fn needs_space(before: u8, gap: Gap, after: u8) -> Bool {
   }
 }
 
-fn would_join(before: u8, after: u8) -> Bool {
+// Whether it's part of a name, a number or a string, or is a parenthesis.
+fn is_operand(char: Char) -> Bool {
+  if char >= '\u{80}' { return is_in_alphabet(char) }
+  char is 'a'..='z' | 'A'..='Z' | '0'..='9' | '_' | '\'' | '"' | '(' | ')'
+}
+
+// A name may end in an accent or a subscript. Symbols such as `→` and `∀` are in no alphabet.
+fn is_in_alphabet(char: Char) -> Bool { unicode.category(char).label[0] is 'L' | 'M' | 'N' }
+
+fn would_join(before: Char, after: Char) -> Bool {
   if (before, after) is ('(', '*') | ('*', ')') { return true }
   if before is '(' | ')' | ',' or after is '(' | ')' | ',' { return false }
   is_in_word(before) == is_in_word(after)
 }
 
-fn is_in_word(byte: u8) -> Bool {
-  byte.is_letter() or byte.is_digit() or byte is '_' | '\'' | '.' or byte >= 0x80
+fn is_in_word(char: Char) -> Bool {
+  char is 'a'..='z' | 'A'..='Z' | '0'..='9' | '_' | '\'' | '.' or char >= '\u{80}'
 }
 
-// Names may be in any alphabet, and every byte of a character outside ASCII is over 127.
-spec fn is_name_byte(byte: u8) -> Bool {
-  byte is 'a'..='z' | 'A'..='Z' | '0'..='9' | '_' | '\'' or byte > 127
+// The places at brackets, braces and semicolons where README.md says that no gap counts.
+pub spec fn is_listed_place(before: Char, after: Char) -> Bool {
+  match (before, after) {
+    ('[' | '{', '"' | '(' | ')') | ('"' | '(' | ')', ']' | '}') | (']' | '}' | '"', ';') => true
+    ('[' | '{', other) | (other, ']' | '}') => is_name(other)
+    else => false
+  }
 }
 
-spec fn is_operator_byte(byte: u8) -> Bool {
-  byte is '!' | '#'..='&' | '*' | '+' | '-' | '/' | ':'..='@' | '['..='^' | '`' | '{'..='~'
+spec fn is_name(char: Char) -> Bool {
+  may_be_name(char) and (char <= '\u{7F}' or is_in_alphabet(char))
+}
+
+// Names may be in any alphabet, so this takes in all that's outside ASCII.
+spec fn may_be_name(char: Char) -> Bool {
+  char is 'a'..='z' | 'A'..='Z' | '0'..='9' | '_' | '\'' or char > '\u{7F}'
+}
+
+spec fn is_operator(char: Char) -> Bool {
+  char is '!' | '#'..='&' | '*' | '+' | '-' | '/' | ':'..='@' | '['..='^' | '`' | '{'..='~'
 }
