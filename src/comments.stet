@@ -49,6 +49,31 @@ pub proof fn a_gap_can_be_rewritten(before: [u8], gap: [u8], new_gap: [u8], afte
   }
 }
 
+// Whether these bytes are one whole string or one character, which doesn't open a comment.
+pub spec fn is_one_token(bytes: [u8]) -> Bool {
+  bytes.size > 0
+    and if bytes[0] == '"' {
+      piece_size(bytes) == some(bytes.size)
+    } else {
+      utf8_whole(bytes, 0) and utf8_width(bytes[0]) == bytes.size
+    }
+}
+
+// In a listed place, any white space and comments can be added where there were none.
+pub proof fn a_gap_can_be_added(before: [u8], left: [u8], gap: [u8], after: [u8]) {
+  require ends_outside(before) and is_one_token(left) and not has_mark(left)
+  require gap_of(gap) is not none and not starts_with_gap(after)
+  require is_listed_place(last_of(left), first_of(after))
+
+  claim reading(before + left + gap + after) == reading(before + left + after)
+
+  if has_mark(before) {
+    added_gap_is_ignored(before[3..], left, gap, after, [], :nothing)
+  } else {
+    added_gap_is_ignored(before, left, gap, after, [], :nothing)
+  }
+}
+
 // The top of a file needs no white space for a comment to go beside. Nor does a byte order mark.
 pub proof fn a_gap_can_begin_a_file(gap: [u8], source: [u8]) {
   require gap_of(gap) is not none
@@ -102,6 +127,15 @@ pub proof fn plain_text_ends_outside(bytes: [u8]) {
   claim ends_outside(bytes)
 
   if bytes.size > 0 { plain_text_ends_outside(bytes[1..]) }
+}
+
+// And there are places to add one, such as the end of `[a; b]`.
+pub proof fn a_gap_can_end_a_list(before: [u8], gap: [u8], after: [u8]) {
+  require ends_outside(before) and gap_of(gap) is not none
+
+  claim reading(before + ['b'] + gap + ([']'] + after)) == reading(before + ['b'] + ([']'] + after))
+
+  a_gap_can_be_added(before, ['b'], gap, [']'] + after)
 }
 
 proof fn rest_is_kept(rest: [u8], text: [u8], gap: Gap) {
@@ -174,6 +208,78 @@ proof fn reads_alike(before: [u8], gap: [u8], new_gap: [u8], after: [u8], text: 
       :nothing,
     )
   }
+}
+
+proof fn added_gap_is_ignored(
+  before: [u8],
+  left: [u8],
+  gap: [u8],
+  after: [u8],
+  text: [u8],
+  so_far: Gap,
+) {
+  require ends_outside(before) and is_one_token(left)
+  require gap_of(gap) is not none and not starts_with_gap(after)
+  require is_listed_place(last_of(left), first_of(after))
+  decreases before.size
+
+  claim read_on(before + (left + (gap + after)), text, so_far)
+    == read_on(before + (left + after), text, so_far)
+
+  gapped = left + (gap + after)
+  plain = left + after
+  prove not starts_with_gap(gapped) and not starts_with_gap(plain)
+  if before.size == 0 {
+    so_far_text = spaced(text, so_far, first_of(left))
+    token_is_read(left, gap + after, text, so_far)
+    token_is_read(left, after, text, so_far)
+    gap_is_skipped(gap, after, so_far_text + left, :nothing)
+    token_is_last(so_far_text, left)
+  } else if before[0].is_space() {
+    added_gap_is_ignored(before[1..], left, gap, after, text, :blank)
+  } else if opens_comment(before) {
+    comment_ends_alike(before[2..], 1, gapped)
+    comment_ends_alike(before[2..], 1, plain)
+    if after_comment(before[2..], 1) is some(rest) {
+      added_gap_is_ignored(rest, left, gap, after, text, wider(so_far, :comment))
+    }
+  } else if piece_size(before) is some(size) {
+    piece_ends_alike(before, gapped)
+    piece_ends_alike(before, plain)
+    prove first_of(before + gapped) == first_of(before)
+      and first_of(before + plain) == first_of(before)
+    added_gap_is_ignored(before[size..], left, gap, after, [], :nothing)
+    longer = spaced(text, so_far, first_of(before)) + before[..size]
+    added_gap_is_ignored(before[size..], left, gap, after, longer, :nothing)
+  }
+}
+
+proof fn token_is_read(token: [u8], rest: [u8], text: [u8], gap: Gap) {
+  require is_one_token(token) and token[0] != '.' and not starts_with_gap(token + rest)
+
+  claim read_on(token + rest, text, gap)
+    == read_on(rest, spaced(text, gap, first_of(token)) + token, :nothing)
+
+  prove first_of(token + rest) == first_of(token)
+
+  if token[0] != '"' {
+    rest_of_char_is_read(token[1..], rest, spaced(text, gap, first_of(token)) + token[..1])
+  }
+}
+
+proof fn rest_of_char_is_read(bytes: [u8], rest: [u8], text: [u8]) {
+  require every byte in bytes { byte >= 0x80 }
+  decreases bytes.size
+
+  claim read_on(bytes + rest, text, :nothing) == read_on(rest, text + bytes, :nothing)
+
+  if bytes.size > 0 { rest_of_char_is_read(bytes[1..], rest, text + bytes[..1]) }
+}
+
+proof fn token_is_last(text: [u8], token: [u8]) {
+  require is_one_token(token)
+
+  claim last_of(text + token) == last_of(token)
 }
 
 proof fn piece_ends_alike(bytes: [u8], more: [u8]) {
