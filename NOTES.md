@@ -54,8 +54,8 @@
 - A checker starts when there's first something to check, and a second after the last one has gone.
   Its time to start counts toward its first statement. It's stopped by SIGTERM, and SIGKILL a second
   later, along with all that it started.
-- A line from the checker that isn't an answer is logged and ignored. One of over 64 MiB gets the
-  checker restarted. Its standard error is the watcher's.
+- A line from the checker of over 64 MiB gets it restarted.
+- A cancel doesn't start the count of 100 logged lines again, and nor does an answer.
 - The watcher doesn't wait for its log to be read. It keeps 16 MiB of lines, then drops them and says
   how many, and gives the last ones a second when it ends. A checker that blocks on its own standard
   error counts as hung.

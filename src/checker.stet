@@ -23,6 +23,10 @@ const restart_delay = 1s
 // A runaway checker mustn't fill memory with one endless line.
 const max_answer_bytes = 64 << 20
 
+// Nor may it fill the disk, so this much is logged from one check or undo to the next.
+const max_logged_lines = 100
+const max_logged_chars = 1000
+
 // There's never more than one child, so it always has this key.
 const key = 0
 
@@ -35,6 +39,8 @@ pub type Checker {
   process: children.Children<Int>,
   lines: streams.LineReader,
   unread: List<u8> = [],
+  // How many lines since the last request weren't answers.
+  chatter_count: Int = 0,
 }
 
 pub fn Program.name(self) -> Text {
@@ -75,6 +81,7 @@ pub fn Checker.send(edit self, request: Request) {
   if @phase is :off(_) { @start() }
   @write(protocol.request_line(request))
   @phase = :busy(Clock.monotonic() + @timeout)
+  @chatter_count = 0
 }
 
 pub fn Checker.cancel(edit self, id: Int) { @write(protocol.cancel_line(id)) }
@@ -126,7 +133,7 @@ pub fn Checker.next_event(edit self) -> Event? {
 
       if has_line {
         if protocol.parse_answer(@lines.line()) is some(answer) { return :answer(answer) }
-        Log.line("the checker said: {@lines.line().utf8_lossy()}")
+        @log_chatter()
         continue
       }
     }
@@ -149,6 +156,26 @@ pub fn Checker.next_event(edit self) -> Event? {
   }
 
   none
+}
+
+fn Checker.log_chatter(edit self) {
+  @chatter_count += 1
+  if @chatter_count <= max_logged_lines {
+    Log.line(chatter_line(@lines.line().utf8_lossy()))
+  } else if @chatter_count == max_logged_lines + 1 {
+    Log.line("the rest of the checker's lines are left out")
+  }
+}
+
+fn chatter_line(line: Str) -> LogLine {
+  var text = ""
+  for char in line.first_bytes(max_logged_chars * 4).char_list().first_items(max_logged_chars) {
+    text.push_char(char)
+  }
+
+  // The log's own quoting keeps only 1,000 bytes, which may be far fewer characters.
+  if text.size <= 1000 { return "the checker said: {text}" }
+  "the checker said: {system.unquoted_line(text).quoted(system.no_limit)}"
 }
 
 // Starts stopping the process, without waiting for it.

@@ -13,8 +13,8 @@ while read -r line; do
     *'"cancel"'*) continue ;;
     *wrong*) result=rejected ;;
     *hang*) sleep 300 ;;
-    *chat*) seq 100000 ;;
-    *flood*) yes "$(printf '%0900d' 0)" | head -50000 ;;
+    *chat*) seq 100 ;;
+    *flood*) yes "$(printf '%0900d' 0)" | head -100 ;;
   esac
   echo "{\"id\":$id,\"result\":\"$result\"}"
 done
@@ -47,11 +47,13 @@ rm .uptohere/status; mkdir -p .uptohere/status/taken; sleep 1.5; rm -r .uptohere
 save 'one. two.' 'checked: 2 of 2'
 stop
 
-# The lines are kept for when the reader comes back, up to a limit.
-echo 'chat.' > a.v
+# The lines are kept for when the reader comes back, up to a limit. Only 100 are logged for a
+# statement, so it takes many to get there.
+chats=$(yes chat. | head -1000)
+echo "$chats" > a.v
 start_unread
-wait_for shows 'checked: 1 of 1'
-save 'chat. flood.' 'checked: 2 of 2'
+wait_for shows 'checked: 1000 of 1000'
+save "$chats $(yes flood. | head -500)" 'checked: 1500 of 1500'
 cat pipe >> log 3<&- &
 wait_for grep -aq 'lines of the log were dropped' log
 test "$(grep -ac 'the checker said: [1-9]' log)" = 100000
