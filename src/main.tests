@@ -657,3 +657,21 @@ test "from one check or undo to the next, just the first 100 lines are logged, a
       == [0, 2, 4].flat_map(at => expected_log(bursts[at], bursts[at + 1]))
   })
 }
+
+fn expect_refused(arguments: Str, name: Str) {
+  process = start_command("watch --demo {arguments}")
+  expect process.wait_for_exit(2s) == 2
+  expect process.stderr().starts_with("uptohere: the status would overwrite ")
+  expect process.stderr().contains(name)
+}
+
+test "the status isn't put where a watched file is yet to be written" with scenarios {
+  with_files("Let x = 1.", "", () => {
+    expect_refused("--state . a.v status", "status")
+    expect_refused("a.v ./.uptohere/status", "./.uptohere/status")
+    expect read_file("status") is none and read_file(".uptohere/status") is none
+
+    _ = start_command("watch --demo a.v status")
+    expect_status(1s, ["state: waiting", "checked: 1 of 1", "next: status"])
+  })
+}
