@@ -1,11 +1,12 @@
 // These tests run the real main on a simulated machine.
 import exec { Script }
+import file_details
 import streams
 import tasks
 import unix
 import server/scenarios {
-  HostProcess, becomes_true, consistently, read_file, run_command, set_disk_fault, start_command,
-  write_file,
+  HostProcess, becomes_true, consistently, main_host, read_file, run_command, set_disk_fault,
+  start_command, write_file,
 }
 import ./protocol
 import ./session { Answer, Verdict }
@@ -675,3 +676,97 @@ test "the status isn't put where a watched file is yet to be written" with scena
     expect_status(1s, ["state: waiting", "checked: 1 of 1", "next: status"])
   })
 }
+
+fn make_folder(path: Path) { main_host().run_function(() => io.make_folders(path)) }
+fn remove_tree(path: Path) { main_host().run_function(() => io.remove_tree(path)) }
+
+fn make_link(target: Path, at: Path) {
+  main_host().run_function(() => file_details.make_symlink(target, at))
+}
+
+// A folder with a link to each of state and state/status, which needn't exist.
+fn with_links(scene: fn()) {
+  with_files("Let x = 1.", "", () => {
+    make_folder("sub/deep")
+    make_link("state", "folder_link")
+    make_link("state/status", "link.v")
+    make_link("link.v", "far_link.v")
+    make_link("sub/deep", "deep_link")
+    scene()
+  })
+}
+
+test "a watched file is refused as the status by any path, whatever exists so far" with scenarios {
+  folder = each("state", "./state/", "/here/sub/../state")
+  name = each(
+    "state/status",
+    "./state//./status",
+    "/here/state/status",
+    "sub/../state/status",
+    "state/../state/status",
+    "deep_link/../../state/status",
+    "folder_link/status",
+    "link.v",
+    "far_link.v",
+  )
+  (has_folder, text) = each<(Bool, Text?)>((false, none), (true, none), (true, "mine."))
+  with_links(() => {
+    if has_folder { make_folder("state") }
+    if text is some(mine) { write_file("state/status", mine) }
+    expect_refused("--state {folder} a.v {name}", name)
+    expect read_file("state/status") == text
+  })
+}
+
+test "a path through a folder that's yet to be made is refused too" with scenarios {
+  with_files("Let x = 1.", "", () => {
+    expect_refused("--state . a.v new/../status", "new/../status")
+    expect read_file("status") is none
+  })
+}
+
+test "a path that only looks like the status's is watched" with scenarios {
+  name =
+    each("status", "state/status.v", "state/sub/status", "deep_link/../state/status", "new/../c.v")
+  with_links(() => {
+    _ = start_command("watch --demo --state state a.v {name}")
+    expect becomes_true(1s, () => read_file("state/status")?.contains("next: {name}\n") == true)
+  })
+}
+
+// Ways for the path of a watched file, sub/status, to come to lead to the status.
+type Collision = file_to_status | folder_to_state | status_to_file | state_to_folder
+
+test "a watched file that comes to be the status is never replaced or removed" with scenarios {
+  collision = each(Collision.all)
+  pause = each(0s, 2s)
+  with_links(() => {
+    make_folder("state")
+    process = start_command("watch --demo --state folder_link a.v sub/status")
+    _ = tasks.sleep(1s)
+    match collision {
+      :file_to_status => make_link("../state/status", "sub/status")
+      :folder_to_state => {
+        remove_tree("sub")
+        make_link("state", "sub")
+      }
+      :status_to_file => {
+        remove_tree("state/status")
+        make_link("../sub/status", "state/status")
+      }
+      :state_to_folder => {
+        remove_tree("folder_link")
+        make_link("sub", "folder_link")
+      }
+    }
+
+    _ = tasks.sleep(pause)
+    main_host().run_function(() => io.save("sub/status", "Claim x = 1."))
+    expect consistently(3s, () => text_at("sub/status") == "Claim x = 1.")
+    process.signal(:term)
+    expect process.wait_for_exit(3s) == 143 and text_at("sub/status") == "Claim x = 1."
+  })
+}
+
+// This follows links.
+fn text_at(path: Path) -> Text { main_host().run_function(() => io.read_text(path)) }
