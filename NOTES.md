@@ -30,6 +30,7 @@
 6. No save is missed, however my editor writes the file.
 7. A watcher that I've stopped with Ctrl-C or Ctrl-Z marks nothing, and a paused terminal doesn't
    stop it from watching.
+8. The status never replaces a file that I named to be watched.
 
 ## Other rules
 - How much space there is never counts. At a bracket, a name is made of Unicode's letters, marks and
@@ -71,5 +72,8 @@
 - The folder for `--state` can't hold the checker, nor a link to a file outside it that's watched.
 - A watcher removes the old status as it starts. One that something else changes or removes is put
   right within a second.
+- If a watched path comes to lead to the status after the start, as by a new link, the watcher
+  replaces only its own last status there. Once anything else is saved there, it leaves that alone,
+  logs that it can't write the status, and goes on.
 - If the status can't be written, the old one is removed if it can be, and the watcher goes on and
   keeps trying.

@@ -6,7 +6,7 @@ import unix
 import ./checker { Program }
 import ./log_queue { Backlog, LogQueue }
 import ./stand_in
-import ./status_file { StatusFile }
+import ./status_file { StatusFile, WouldOverwrite }
 import ./watcher
 
 // Keeps a proof checker in step with files as they're edited.
@@ -40,20 +40,12 @@ const stop_signals: List<unix.SignalKind> = [:int, :term, :hup, :quit, :xcpu]
 
 fn watch(files: [cli.File], options: WatchOptions) -> u8 {
   folder: Path = if options.state is some(state) { state.path() } else { ".uptohere" }
-  for file in files {
-    // A file that can't be looked at is reported in the status instead.
-    is_status = io.is_same_file(file.path(), status_file.path_in(folder)) catch _ { false }
-    if is_status {
-      return io.report(2, "uptohere: the status would overwrite {file}")
+  opened = StatusFile.open(folder, files) catch e {
+    return match e {
+      WouldOverwrite(_) => io.report(2, "uptohere: {e}")
+      io.Error { reason: :busy, .. } => io.report(1, "uptohere: another watcher is using {folder}")
+      io.Error(_) => io.report(1, "uptohere: {e}")
     }
-  }
-
-  opened = StatusFile.open(folder) catch e {
-    if e.reason is :busy {
-      return io.report(1, "uptohere: another watcher is using {folder}")
-    }
-
-    return io.report(1, "uptohere: {e}")
   }
 
   program: Program = if options.checker is some(name) {

@@ -9,7 +9,7 @@ fn on_disk() -> Text? {
 test "a killed watcher's status is gone once the next one holds the lock" {
   io.make_folders("state")
   io.save("state/status", "state: complete\n")
-  _file = StatusFile.open("state")
+  _file = StatusFile.open("state", [])
   expect on_disk() is none
 }
 
@@ -54,7 +54,7 @@ test "whatever was done to it, the status holds just what this watcher last show
   io.make_folders("state")
   for (before_start, steps) in runs {
     meddle(before_start)
-    var file = StatusFile.open("state")
+    var file = StatusFile.open("state", [])
     expect on_disk() is none
     for (meddling, content) in steps {
       meddle(meddling)
@@ -65,7 +65,7 @@ test "whatever was done to it, the status holds just what this watcher last show
 }
 
 test "a status that's right isn't written again" {
-  var file = StatusFile.open("state")
+  var file = StatusFile.open("state", [])
   file.show("state: complete\n")
   written = io.stat("state/status")
   file.show("state: complete\n")
