@@ -770,3 +770,20 @@ test "a watched file that comes to be the status is never replaced or removed" w
 
 // This follows links.
 fn text_at(path: Path) -> Text { main_host().run_function(() => io.read_text(path)) }
+
+test "a link in place of .uptohere is refused, unless --state names it" with scenarios {
+  with_files("Let x = 1.", "", () => {
+    make_folder("/notes")
+    write_file("/notes/status", "my notes")
+    make_link("../notes", ".uptohere")
+    refused = start_command("watch --demo a.v")
+    expect refused.wait_for_exit(2s) == 1 and refused.stderr().contains("link")
+    expect text_at("/notes/status") == "my notes"
+
+    _ = start_command("watch --demo --state .uptohere a.v")
+    expect becomes_true(
+      1s,
+      () => read_file("/notes/status")?.starts_with("state: complete") == true,
+    )
+  })
+}
