@@ -787,3 +787,69 @@ test "a link in place of .uptohere is refused, unless --state names it" with sce
     )
   })
 }
+
+// The folders that someone else's link can lead to.
+type Target = notes | empty | missing
+
+fn Target.path(self) -> Path {
+  match self {
+    :notes => "/outside/notes"
+    :empty => "/outside/empty"
+    :missing => "/outside/missing"
+  }
+}
+
+type Planting = folder_link(Target) | status_link(Target) | clean_up
+data Planted { planting: Planting, ticks: Ticks }
+type Plantings = List<Planted> where it.size <= 4
+
+fn plant(planting: Planting) {
+  remove_tree(".uptohere")
+  match planting {
+    :folder_link(target) => make_link(target.path(), ".uptohere")
+    :status_link(target) => {
+      make_folder(".uptohere")
+      make_link("{target.path()}/status", ".uptohere/status")
+    }
+    :clean_up => {}
+  }
+}
+
+fn outside() -> List<(Text, io.Stat)> {
+  main_host().run_function(() => io.walk("/outside", _ => true).map(each => (each.name, each.stat)))
+}
+
+test "whatever links are planted, and whenever, nothing outside the project changes" (
+  at_start: Planting,
+  later: Plantings,
+) with scenarios {
+  set_time_limit(120s)
+  with_files("Let x = 1.", "", () => {
+    make_folder("/outside/empty")
+    make_folder("/outside/notes")
+    write_file("/outside/notes/status", "my notes")
+    untouched = outside()
+    plant(at_start)
+    process = start_demo()
+    if at_start is :folder_link(_) {
+      expect process.wait_for_exit(2s) == 1 and outside() == untouched
+      return
+    }
+
+    expect_status(1s, ["state: complete"])
+    for count, step in later {
+      plant(step.planting)
+      write_file("b.v", "Claim x = 1. ".repeat(count + 1))
+      _ = tasks.sleep(200ms * step.ticks)
+      expect outside() == untouched
+      if step.planting is :folder_link(_) {
+        expect process.stderr().contains("can't write the status")
+      } else {
+        expect_status(1100ms, ["checked: {count + 2} of {count + 2}"])
+      }
+    }
+
+    process.signal(:term)
+    expect process.wait_for_exit(3s) == 143 and outside() == untouched
+  })
+}
