@@ -30,7 +30,8 @@
 6. No save is missed, however my editor writes the file.
 7. A watcher that I've stopped with Ctrl-C or Ctrl-Z marks nothing, and a paused terminal doesn't
    stop it from watching.
-8. The status never replaces a file that I named to be watched.
+8. The status never replaces a file that I named to be watched, or one behind a link that I didn't
+   name.
 
 ## Other rules
 - How much space there is never counts. At a bracket, a name is made of Unicode's letters, marks and
@@ -77,3 +78,5 @@
   logs that it can't write the status, and goes on.
 - If the status can't be written, the old one is removed if it can be, and the watcher goes on and
   keeps trying.
+- If `.uptohere` becomes a link, the status can't be written. Nothing behind the link is changed or
+  stays locked, even the watcher's own old status. A link at the status's own name is replaced.

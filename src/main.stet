@@ -40,7 +40,8 @@ const stop_signals: List<unix.SignalKind> = [:int, :term, :hup, :quit, :xcpu]
 
 fn watch(files: [cli.File], options: WatchOptions) -> u8 {
   folder: Path = if options.state is some(state) { state.path() } else { ".uptohere" }
-  opened = StatusFile.open(folder, files) catch e {
+  location = status_file.Location { folder, may_be_link: options.state is not none }
+  opened = StatusFile.open(location, files) catch e {
     return match e {
       WouldOverwrite(_) => io.report(2, "uptohere: {e}")
       io.Error { reason: :busy, .. } => io.report(1, "uptohere: another watcher is using {folder}")

@@ -6,62 +6,83 @@ import tasks
 import ./places
 import ./status
 
+// Only a folder that the user named may be a link, since anyone may have made any other.
+pub data Location { folder: Path, may_be_link: Bool }
+
 pub data WouldOverwrite { file: cli.File }
 
 pub WouldOverwrite is Shown {
   fn text(self) -> LogLine { "the status would overwrite {@file}" }
 }
 
+const name: Str = "status"
+
+// Every change goes through the open folder, so a link that takes its place can't redirect one.
+type Locked { folder: io.Folder, lock: io.Lock }
+
 pub type StatusFile {
-  folder: Path,
+  location: Location,
   watched: List<cli.File>,
-  lock: io.Lock,
-  // The folder that's locked, which its path may no longer lead to.
-  locked: io.Stat?,
+  locked: Locked?,
   last_written: Text? = none,
   has_write_failed: Bool = false,
 }
 
 // Fails with `busy` if another watcher has the folder.
-pub fn StatusFile.open(folder: Path, watched: [cli.File]) -> StatusFile {
-  path = path_in(folder)
-  refuse_if_watched(path, watched)
-  lock = lock_folder(folder)
+pub fn StatusFile.open(location: Location, watched: [cli.File]) -> StatusFile {
+  location.refuse_link()
+  location.refuse_if_watched(watched)
+  locked = location.lock()
 
   // The lock would vouch for what an earlier watcher left. If this fails, `show` will say why.
-  io.remove(path, durable: false) catch _ {}
-  refuse_if_linked_to(path, watched)
-  StatusFile { folder, watched, lock, locked: io.stat(folder) }
+  locked.folder.remove(name, durable: false) catch _ {}
+  location.refuse_if_linked_to(locked.folder, watched)
+  StatusFile { location, watched, locked }
 }
 
-fn refuse_if_watched(path: Path, watched: [cli.File]) {
+fn Location.refuse_link(self) {
+  if not @may_be_link and io.stat_no_follow(@folder)?.kind is some(:link) {
+    fail io.error(@folder, :link)
+  }
+}
+
+fn Location.refuse_if_watched(self, watched: [cli.File]) {
   for file in watched {
     // A file that can't be looked at is reported in the status instead.
-    is_status = places.are_same(file.path(), path) catch _ { false }
+    is_status = places.are_same(file.path(), "{@folder}/status") catch _ { false }
     if is_status { fail WouldOverwrite { file } }
   }
 }
 
 // A link to a missing file can't be followed, so this puts a file there for a moment.
-fn refuse_if_linked_to(path: Path, watched: [cli.File]) {
+fn Location.refuse_if_linked_to(self, folder: io.Folder, watched: [cli.File]) {
   if watched.all(file => (io.stat(file.path()) is not none) catch _ { true }) { return }
-  io.save_new(path, status.stopped) catch _ { return }
-  refuse_if_watched(path, watched) catch e {
-    io.remove(path, durable: false)
+  folder.save_new(name, status.stopped, durable: false) catch _ { return }
+  @refuse_if_watched(watched) catch e {
+    folder.remove(name, durable: false)
     fail e
   }
 
-  io.remove(path, durable: false)
+  folder.remove(name, durable: false)
 }
 
-fn lock_folder(folder: Path) -> io.Lock {
-  io.make_folders(folder)
+fn Location.lock(self) -> Locked {
+  @refuse_link()
+  io.make_folders(@folder)
+  folder = io.Folder.open_to_edit(@folder)
 
   // A reader may hold the lock for a moment, to see whether a watcher is running.
-  io.lock("{folder}/", 500ms)
+  lock = folder.lock(500ms)
+
+  // Opening it follows a link, which may have been made just now.
+  if not @leads_to(folder) { fail io.error(@folder, :changed) }
+  Locked { folder, lock }
 }
 
-fn path_in(folder: Path) -> Path { "{folder}/status" }
+fn Location.leads_to(self, folder: io.Folder) -> Bool {
+  found = if @may_be_link { io.stat(@folder) } else { io.stat_no_follow(@folder) }
+  found is some(now) and folder.stat() is some(opened) and now.is_same_file(opened)
+}
 
 // A failure doesn't end the watcher, since that would throw away all of the checker's work. The
 // next call tries again.
@@ -78,21 +99,24 @@ pub fn StatusFile.show(edit self, text: Str) {
 
 fn StatusFile.write(edit self, text: Str) {
   // `git clean` may have removed the folder or the file.
-  if not (io.stat(@folder) is some(now) and @locked is some(then) and now.is_same_file(then)) {
-    @lock = lock_folder(@folder)
-    @locked = io.stat(@folder)
+  if not (@locked is some(held) and @location.leads_to(held.folder)) {
+    @locked = none  // Its lock would vouch for a status that's no longer kept up to date.
+    @locked = @location.lock()
   }
 
-  path = path_in(@folder)
-  if holds(path, text) { return }
+  Locked { folder, .. } = @locked else panic("it has just been locked")
+  if holds(folder, text) { return }
 
   // A link may have changed since the start, so what this watcher didn't write may be a proof.
-  if not (@last_written is some(last) and holds(path, last)) { refuse_if_watched(path, @watched) }
+  if not (@last_written is some(last) and holds(folder, last)) {
+    @location.refuse_if_watched(@watched)
+    if folder.stat(name)?.kind is some(:link) { folder.remove(name, durable: false) }
+  }
 
   // It's rebuilt at each start, so it needn't outlast a power cut.
-  io.save(path, text, durable: false) catch e {
+  folder.save(name, text, durable: false) catch e {
     // The old status may mark text that has changed, which is worse than having none.
-    io.remove(path, durable: false)
+    folder.remove(name, durable: false)
     fail e
   }
 
@@ -101,8 +125,8 @@ fn StatusFile.write(edit self, text: Str) {
 
 // Anything may have been put at that name, even a named pipe, whose read could wait forever. What
 // can't be read is written again.
-fn holds(path: Path, text: Str) -> Bool {
-  some(stat) = (io.stat(path) catch _ { none }) else return false
+fn holds(folder: io.Folder, text: Str) -> Bool {
+  some(stat) = (folder.stat(name) catch _ { none }) else return false
   if stat.kind is not :file or stat.size != text.size { return false }
-  (io.read(path) == text.bytes) catch _ { false }
+  (folder.read(name) == text.bytes) catch _ { false }
 }

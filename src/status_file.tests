@@ -1,6 +1,11 @@
+import file_details
 import system { Disks, FakeDisk }
 
 with Fs, Disk, Disks, FileInfo, FileControl = FakeDisk.new()
+
+fn open_state() -> StatusFile {
+  StatusFile.open(Location { folder: "state", may_be_link: false }, [])
+}
 
 fn on_disk() -> Text? {
   io.read_text("state/status") catch io.Error { reason: :missing, .. } { return none }
@@ -9,7 +14,7 @@ fn on_disk() -> Text? {
 test "a killed watcher's status is gone once the next one holds the lock" {
   io.make_folders("state")
   io.save("state/status", "state: complete\n")
-  _file = StatusFile.open("state", [])
+  _file = open_state()
   expect on_disk() is none
 }
 
@@ -54,7 +59,7 @@ test "whatever was done to it, the status holds just what this watcher last show
   io.make_folders("state")
   for (before_start, steps) in runs {
     meddle(before_start)
-    var file = StatusFile.open("state", [])
+    var file = open_state()
     expect on_disk() is none
     for (meddling, content) in steps {
       meddle(meddling)
@@ -65,9 +70,34 @@ test "whatever was done to it, the status holds just what this watcher last show
 }
 
 test "a status that's right isn't written again" {
-  var file = StatusFile.open("state", [])
+  var file = open_state()
   file.show("state: complete\n")
   written = io.stat("state/status")
   file.show("state: complete\n")
   expect io.stat("state/status") == written
+}
+
+test "a link that's made just after the look for one isn't followed" {
+  io.make_folders("notes")
+  io.save("notes/status", "my notes")
+  file_details.make_symlink("notes", "state")
+  for _ in 0..2 { Fs.stat_path.answer_next(:failed(:missing)) }
+  expect open_state() fails io.Error { reason: :changed, .. }
+  expect io.read_text("notes/status") == "my notes"
+}
+
+test "a folder that's moved behind a link is left alone and unlocked, until it's back" {
+  var file = open_state()
+  file.show("state: complete\n")
+  io.rename("state", "moved")
+  file_details.make_symlink("moved", "state")
+  file.show("state: rejected\n")
+  expect io.read_text("moved/status") == "state: complete\n"
+  _ = io.lock("moved/", 0s)
+
+  io.remove("state")
+  io.rename("moved", "state")
+  file.show("state: rejected\n")
+  expect on_disk() == "state: rejected\n"
+  expect io.lock("state/", 0s) fails io.Error { reason: :busy, .. }
 }

@@ -36,3 +36,27 @@ wait_for grep -q "can't write the status: the status would overwrite" log
 stop
 test "$(cat b.v)" = 'Claim x = 1.'
 rm -r b.v .uptohere
+
+mkdir ../notes
+echo 'my notes' > ../notes/status
+ln -s ../notes .uptohere
+refused 1 link a.v
+test "$(cat ../notes/status)" = 'my notes'
+
+# It may also become a link while the watcher runs, and then a folder again.
+rm .uptohere log
+start --demo a.v
+wait_for shows 'state: complete'
+until rm -rf .uptohere && ln -sT ../notes .uptohere; do :; done
+echo 'Claim 1 = 2.' > a.v
+wait_for grep -q 'a.v:1:1: rejected' log
+grep -q "can't write the status" log
+rm .uptohere
+wait_for shows 'state: rejected'
+stop
+test "$(ls -A ../notes) $(cat ../notes/status)" = 'status my notes'
+
+rm -r .uptohere
+ln -s ../notes .uptohere
+start --demo --state .uptohere a.v
+wait_for grep -qsx 'state: rejected' ../notes/status
