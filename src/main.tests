@@ -534,6 +534,26 @@ test "after Ctrl-Z the files are read again, and the checker's work is kept" wit
   })
 }
 
+// It's resumed at once here, so this tries each moment of the second between two writes of the
+// status.
+test "after Ctrl-Z, no status marks what was read before it, however briefly" with scenarios {
+  lead = 25ms * each(0..40)
+  with_files("Let a = 1. Claim a = 1.", "", () => {
+    process = start_demo()
+    expect_status(1s, ["state: complete"])
+    _ = tasks.sleep(lead)
+    write_file("a.v", "Let a = 1. Claim a = 2.")
+    process.signal(:tstp)
+    _ = tasks.sleep(5ms)
+    for _ in 0..100 {
+      expect not shows(["state: complete"]) and not counts("checked").has(2)
+      _ = tasks.sleep(2ms)
+    }
+
+    expect shows(["state: rejected", "checked: 1 of 2"])
+  })
+}
+
 test "an old status that's put back, as by git, doesn't stay" with scenarios {
   with_files("Claim 1 = 1.", "", () => {
     _ = start_demo()

@@ -80,7 +80,11 @@ fn Watcher.stop(edit self) {
 }
 
 fn Watcher.work_between_suspensions(edit self, files: [cli.File]) {
+  proved require @session.statements.is_empty()
+
   loop {
+    invariant @session.statements.is_empty()
+
     sockets.receive_signals([:tstp], ctrl_z => @keep_in_step(ctrl_z))
     if tasks.is_canceled() { return }
 
@@ -97,6 +101,9 @@ fn Watcher.work_between_suspensions(edit self, files: [cli.File]) {
 
 // Runs until the task is canceled or Ctrl-Z is pressed.
 fn Watcher.keep_in_step(edit self, ctrl_z: SignalQueue) {
+  // Nobody was watching until now, so only what's read from here on may be marked.
+  proved require @session.statements.is_empty()
+
   while not tasks.is_canceled() {
     @load_saves()
     @send_requests()

@@ -92,3 +92,19 @@ suspended=$(cat .uptohere/status)
 kill -CONT $watcher
 test "$suspended" = 'state: stopped'
 wait_for shows 'state: rejected'
+
+# Nor may the old marks come back when it's resumed. The save is left open, which holds off the read.
+echo 'Let a = 1. Claim a = 1.' > c.v
+wait_for shows 'checked: 2 of 2'
+kill -TSTP $watcher
+wait_for grep -q '^State:.T' "/proc/$watcher/status"
+exec 3> c.v
+echo 'Let a = 1. Claim a = 2.' >&3
+sleep 1.1
+kill -CONT $watcher
+has_moved_on() { seen=$(cat .uptohere/status); test "$seen" != 'state: stopped'; }
+wait_for has_moved_on
+exec 3>&-
+case $seen in *complete* | *'checked: 2'*) echo "$seen"; exit 1 ;; esac
+wait_for shows 'state: rejected'
+shows 'checked: 1 of 2'
