@@ -1,23 +1,7 @@
 # Notes
 
 ## Open questions
-- **Which proof language?** SPEC.md names none. The watcher uses Rocq's punctuation: a period ends a
-  statement, `(* comments *)` nest, and strings have double quotes. Only src/statements.stet knows.
-- **Which checker protocol?** SPEC.md gives none, so README.md defines one. A real checker needs a
-  small adapter.
-- **What if a statement hangs the checker every time?** Retrying forever would keep the checker
-  from ever being ready. The statement gets two tries, and then waits for an edit.
-- **Should a comment keep a name and a symbol apart?** `A *(* why *)m` is sent as `A *m`.
-- **Should it follow Rocq more closely?** `auto... Qed.` is one statement here, and `(* "*)" *)`
-  closes at its first `*)`. Rocq ends a statement at `...`, and reads strings inside comments.
-- **Is a file that's open but quiet for 10 s finished?** It's taken to be, or an editor that keeps
-  files open would never be checked. But a generator that's silent for that long has its empty
-  output read, which rewinds the files after it, and the status may say `complete` meanwhile.
-- **Will people watch files that are another user's, or on NFS?** There a pause of just 50 ms can do
-  that, in a save that makes a new file at the name, or in any save from another machine. A longer
-  wait for such files would make it rarer, and delay every save.
-- **What if the checker can't be started again,** as while it's being rebuilt? The watcher exits
-  with 1, as it does at the start. It could instead keep trying.
+None.
 
 ## Rules that must always hold
 1. A statement is marked checked only if it, and everything before it, match what the checker
@@ -29,16 +13,18 @@
    processes is left behind.
 6. No save is missed, however my editor writes the file.
 7. A watcher that I've stopped with Ctrl-C or Ctrl-Z marks nothing, and a paused terminal doesn't
-   stop it from watching.
+   stop it from watching. After Ctrl-Z, nothing is marked until the files have been read again.
 8. The status never replaces a file that I named to be watched, or one behind a link that I didn't
    name.
 
 ## Other rules
+- These stay as README.md gives them, by the owner's choice: the punctuation, with `...` and quotes in
+  comments; `A *(* why *)m` being sent as `A *m`; our own protocol; two tries for a statement; the
+  waits of 10 s and 50 ms; and exit code 1 when the checker can't be started again.
 - How much space there is never counts. At a bracket, a name is made of Unicode's letters, marks and
   numbers, `_` and `'`. Elsewhere, all that's outside ASCII counts as a letter, and so does a period.
 - Outside the places that README.md lists, a comment that touches two letters or two symbols counts
   as a space, unless one of them is a parenthesis or a comma.
-- A period straight after another doesn't end a statement. A quote inside a comment means nothing.
 - A statement, a comment or a string can't run on into the next file. Nothing after an unfinished
   one is checked, nor after a statement that isn't UTF-8. A comment may hold any bytes.
 - The checker isn't told which file a statement is in, so moving one across the boundary between two
@@ -61,12 +47,10 @@
 - The watcher doesn't wait for its log to be read. It keeps 16 MiB of lines, then drops them and says
   how many, and gives the last ones a second when it ends. A checker that blocks on its own standard
   error counts as hung.
-- A file is read once it has been quiet for 50 ms and nobody has it open for writing, or has been
-  quiet for 10 s regardless. If that takes over a second, it's shown as being written. At the start,
-  the files count as having been quiet for 50 ms.
-- The system won't say who has a file open if it's another user's or on NFS. Such a file counts as
-  open only from a write that inotify reports until its next close, so a writer that pauses there may
-  have half of its save read.
+- If a save isn't over within a second, the file is shown as being written. At the start and after
+  Ctrl-Z, the files count as having been quiet for 50 ms.
+- A file that's another user's or on NFS counts as open only from a write that inotify reports until
+  its next close.
 - What inotify can't report, such as a save over NFS, is found within about half a second by the
   file's size, time and inode. Such a save is missed if it keeps all three, as a write through a
   memory mapping can until the file is closed.
