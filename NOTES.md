@@ -1,7 +1,9 @@
 # Notes
 
 ## Open questions
-None.
+- Should `wait` exit with 3 when SIGTTIN or SIGTTOU suspends the watcher? The ticket says "by whatever
+  signal", but a Stet program can't catch those two, and from outside they look like SIGSTOP. So they
+  count as freezing it: there's no answer until it's resumed.
 
 ## Rules that must always hold
 1. A statement is marked checked only if it, and everything before it, match what the checker
@@ -16,6 +18,10 @@ None.
    stop it from watching. After Ctrl-Z, nothing is marked until the files have been read again.
 8. The status never replaces a file that I named to be watched, or one behind a link that I didn't
    name.
+9. `wait` exits with 0 only if the checker has accepted all of the goal, in the files as they were
+   when I asked or at some time since.
+10. Waiting never changes what the checker is asked, and never keeps the watcher from watching.
+11. What `wait` keeps in the state folder doesn't pile up, and replaces no file of mine.
 
 ## Other rules
 - These stay as README.md gives them, by the owner's choice: the punctuation, with `...` and quotes in
@@ -64,3 +70,14 @@ None.
   keeps trying.
 - If `.uptohere` becomes a link, the status can't be written. Nothing behind the link is changed or
   stays locked, even the watcher's own old status. A link at the status's own name is replaced.
+- `wait` exits with 1 only once checking has stopped, even if a file in the goal is already known to
+  be missing. It waits for a save in the goal even if an earlier statement is rejected.
+- A save in the goal that's together with one after the goal takes effect with it, so `wait` may take
+  that second too. A save that leaves the statements and their positions as they were doesn't.
+- FILE is matched to a watched file once, when the watcher reads the question. A hard link will do.
+- The second for a watcher to start is also allowed for one to be resumed. It counts toward
+  `--timeout`, so with no watcher, a timeout of under a second gives 4. A timeout of 0 gives 2.
+- `wait` goes on through a removal of the state folder, if the same watcher puts it back.
+- `wait` needs to write in the state folder. If it can't, or the watcher can't read its question, it
+  exits with 3. An answer that the watcher can't write, as on a full disk, is tried until it can be.
+- If `wait` can't print the status, it says so, and its exit code is still the verdict's.
