@@ -1,8 +1,9 @@
 // The files in order, as one run of statements.
 import ./statements { Position, Statement }
 
-// Why a file's statements stop short of its end.
-pub data Blocker { message: Text, at: Position? = none }
+// Why a file's statements stop short of its end. What's unread or unfinished begins on
+// `first_line`, which may be before the flaw that's `at`.
+pub data Blocker { message: Text, at: Position? = none, first_line: Int = 1 }
 
 pub data File { name: Text, statements: List<Statement> = [], blocker: Blocker? = none }
 
@@ -16,7 +17,12 @@ pub fn File.parse(name: Str, source: [u8]) -> File {
   claim result.name == name and result.as_reading() == statements.reading(source)
 
   statements.Split { statements: found, flaw } = statements.split(source)
-  blocker = flaw.map(each => Blocker { message: each.kind.message, at: each.at })
+  blocker = flaw.map(each => Blocker {
+    message: each.kind.message,
+    at: each.at,
+    first_line: (each.inside else each.at).line,
+  })
+
   File { name, statements: found, blocker }
 }
 

@@ -17,7 +17,8 @@ pub table FlawKind | message: Str {
   not_utf8         | "this statement isn't UTF-8"
 }
 
-pub data Flaw { kind: FlawKind, at: Position }
+// A comment or a string that's left open may be `inside` a statement, which starts there.
+pub data Flaw { kind: FlawKind, at: Position, inside: Position? = none }
 
 // If there's a flaw, these are the statements before it.
 pub data Split { statements: List<Statement> = [], flaw: Flaw? = none }
@@ -66,13 +67,13 @@ fn Scanner.next_statement(edit self) -> Statement? {
     invariant read_on(@rest(), text, :nothing) == whole
     invariant not text.is_empty() or not starts_with_gap(@rest())
 
-    gap = @skip_gap()
+    gap = @skip_gap() catch flaw { fail Flaw { ..flaw, inside: start } }
     if @is_at_end() { fail Flaw { kind: :no_period, at: start } }
 
     byte = @source[@at]
     position = @position
     from = @at
-    if byte == '"' { @skip_string() } else { @advance(1) }
+    if byte == '"' { @skip_string(start) } else { @advance(1) }
 
     // The last period of `..` ends nothing.
     follows_period = text.last() == '.'
@@ -144,8 +145,8 @@ fn Scanner.skip_comment(edit self) {
 }
 
 // A doubled quote needs no care, since it reads as two strings with no gap between them.
-fn Scanner.skip_string(edit self) {
-  size = @source[@at + 1..].find('"') else fail Flaw { kind: :open_string, at: @position }
+fn Scanner.skip_string(edit self, inside: Position) {
+  size = @source[@at + 1..].find('"') else fail Flaw { kind: :open_string, at: @position, inside }
   @advance(size + 2)
 }
 

@@ -1,7 +1,7 @@
 fn texts(source: [u8]) -> List<Text> { split(source).statements.map(each => each.text) }
 
-fn flaw_at(kind: FlawKind, line: Int, column: Int) -> Flaw {
-  Flaw { kind, at: Position { line, column } }
+fn flaw_at(kind: FlawKind, line: Int, column: Int, inside: Position? = none) -> Flaw {
+  Flaw { kind, at: Position { line, column }, inside }
 }
 
 test "a period ends a statement if a gap or the end of the file follows it" {
@@ -39,9 +39,9 @@ test "positions count lines and characters" {
 }
 
 test "a flaw ends the statements" {
-  expect split("a.\nb (* (* *) c.").flaw == flaw_at(:open_comment, 2, 3)
+  expect split("a.\nb (* (* *) c.").flaw == flaw_at(:open_comment, 2, 3, Position { line: 2 })
   expect split("a. (*)").flaw == flaw_at(:open_comment, 1, 4)
-  expect split("a. b \"c.").flaw == flaw_at(:open_string, 1, 6)
+  expect split("a. b \"c.").flaw == flaw_at(:open_string, 1, 6, Position { column: 4 })
   expect split("a. b c").flaw == flaw_at(:no_period, 1, 4)
   expect texts("a. b c") == ["a."]
 }
