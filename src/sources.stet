@@ -24,8 +24,15 @@ const patience = 1s
 
 const poll_interval = 500ms
 
+// This many reads take in far more events than inotify queues, and no writer can make them endless.
+const max_event_reads = 100
+
 // A change that hasn't been read yet. `is_open` is what the events suggest.
 data Save { last_change: MonotonicTime, next_look: MonotonicTime, is_open: Bool }
+
+fn Save.settled(now: MonotonicTime) -> Save {
+  Save { last_change: now - settle_time, next_look: now, is_open: false }
+}
 
 type Source {
   name: cli.File,
@@ -60,8 +67,7 @@ pub fn Sources.open(names: [cli.File]) -> Sources {
   }
 
   // The first `refresh` reads every file that isn't open for writing.
-  now = Clock.monotonic()
-  save = Save { last_change: now - settle_time, next_look: now, is_open: false }
+  save = Save.settled(Clock.monotonic())
   files = names.map(name => being_written(name))
   Sources { files, sources: names.map(name => Source { name, stat: stat_of(name), save }), watcher }
 }
@@ -127,6 +133,44 @@ fn Source.fall_behind(edit self, now: MonotonicTime) { @behind_since = @behind_s
 // Notes a change that no event has reported.
 fn Source.poll(edit self, now: MonotonicTime) {
   if stat_of(@name) != @stat { @note(:metadata_changed, now) }
+}
+
+// Notes every save so far that can be seen at all, without waiting for its event or the next poll.
+pub fn Sources.look_for_saves(edit self) {
+  claim @files == old @files
+
+  for _ in 0..max_event_reads {
+    // This cancels the read only if it has to wait. A time limit of 0 wouldn't let it start.
+    (_, changes) = tasks.race(() => {}, () => @wait())
+    if changes.is_empty() { break }
+    @note(changes)
+  }
+
+  now = Clock.monotonic()
+  for edit source in @sources {
+    source.poll(now)
+
+    // A chmod may have mended it. This read needs no delay, which would hold back other saves.
+    if source.has_read_failed and source.save is none {
+      source.save = Save.settled(now)
+      source.fall_behind(now)
+    }
+  }
+}
+
+// How many of `files`, from the first, have no save that's been noted and is yet to take effect.
+pub fn Sources.up_to_date_count(self) -> Size {
+  claim result <= @sources.size
+  claim every index, source in @sources[..result] {
+    source.save is none and (source.held_back is none or source.held_back == @files[index])
+  }
+
+  for index, source in @sources {
+    if source.save is not none { return index }
+    if source.held_back is some(file) and file != @files[index] { return index }
+  }
+
+  @sources.size
 }
 
 // Whether each file that's known to be in the middle of a save stops the checking there.

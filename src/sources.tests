@@ -254,3 +254,51 @@ test "other files' saves hold one back for only a second, however they overlap" 
 
   expect versions.first()?.starts_with("new.") == true
 }
+
+// What the watcher does before it answers a `wait`.
+fn Sources.count_after_a_look(edit self) -> Size {
+  @look_for_saves()
+  _ = @refresh()
+  @up_to_date_count()
+}
+
+test "a look finds a save that has only a queued event, or has none" {
+  sim.set_max_delay(0ms)  // The real read doesn't wait if there's an event, but the fake's would.
+  has_event = each(false, true)
+  io.save("a.v", "old.")
+  if not has_event { Fs.max_watches = 0 }
+  var sources = watching()
+  expect sources.count_after_a_look() == 1
+
+  if has_event {
+    Fs.files["a.v"] = copy "new.".bytes
+    Watch.emit(-1, :events_lost, false, 0, "")
+  } else {
+    io.save("a.v", "new.")
+  }
+
+  expect sources.count_after_a_look() == 0
+  expect sources.versions_within(45ms).is_empty() and sources.count_after_a_look() == 0
+  expect sources.versions_within(60ms) == ["new."] and sources.count_after_a_look() == 1
+}
+
+test "a look tries a failed read again at once" {
+  io.save("a.v", "old.")
+  var sources = watching()
+  io.save("a.v", "new.")
+  Fs.read.answer_next(:failed(:denied))
+  expect sources.versions_within(110ms) == ["access is denied"]
+  expect sources.count_after_a_look() == 1 and document.texts(sources.files) == ["new."]
+}
+
+test "a file isn't up to date while its new text is held back for another's save" {
+  (text, count) = each(("one.", 1), ("new.", 0))
+  var sources = watching_three()
+  io.save("a.v", text)
+  writer = begin_save("b.v")
+  expect sources.versions_within(200ms).is_empty() and sources.count_after_a_look() == count
+  expect sources.versions_within(1s) == [text] and sources.count_after_a_look() == 1
+  writer.close()
+  _ = sources.versions_within(110ms)
+  expect sources.count_after_a_look() == 3
+}
