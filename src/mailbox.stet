@@ -45,6 +45,15 @@ pub fn Mailbox.open(state: io.Folder, name: Str) -> Mailbox {
 // A waiter may hold the lock for a moment, in `is_served`.
 pub fn Mailbox.lock(self) -> io.Lock { @folder.lock(100ms) }
 
+// Whether it's still at its name in this folder.
+pub fn Mailbox.is_in(self, state: io.Folder) -> Bool {
+  (state.stat(@name) is some(there)
+      and @folder.stat() is some(opened)
+      and there.is_same_file(opened)) catch _ {
+    false
+  }
+}
+
 // Removes the mailbox, unless something else has been put in it.
 pub fn remove(state: io.Folder, name: Str) {
   if state.stat(name)?.kind is not some(:folder) { return }
@@ -55,8 +64,15 @@ pub fn remove(state: io.Folder, name: Str) {
 
 // Each id that has a file, and whether it has an answer.
 fn Mailbox.letters(self) -> Map<Text, Bool> {
+  // The watcher does this all the time, and unlike `list_names` it doesn't give up its turn.
+  entries = match FileInfo.read_folder(@folder.handle) {
+    :ok(listed) => listed
+    :failed(reason) => fail @folder.error("", reason)
+  }
+
   var found = Map<Text, Bool>()
-  for name in @folder.list_names() {
+  for entry in entries {
+    name = entry.text()
     (id, some(kind)) = name.cut('.') else continue
     if not is_id(id) { continue }
     if kind == "answer" { found[id] = true }

@@ -3,16 +3,19 @@ import io
 import sockets
 import system
 import unix
+import ./asking { NoAnswer }
 import ./checker { Program }
 import ./log_queue { Backlog, LogQueue }
+import ./mailbox { Question }
 import ./stand_in
-import ./status_file { StatusFile, WouldOverwrite }
+import ./status_file { Location, StatusFile, WouldOverwrite }
 import ./watcher
 
 // Keeps a proof checker in step with files as they're edited.
 type UpToHere =
   | watch(files: Files, WatchOptions)  // check the files in this order, and again at each save
-  | stand_in                           // be a checker of simple arithmetic, for demonstrations
+  | wait(WaitOptions)  // wait for the running watcher's verdict on all that has been saved
+  | stand_in  // be a checker of simple arithmetic, for demonstrations
 
 data WatchOptions {
   checker: cli.Setting?,  // the checker to run
@@ -23,6 +26,11 @@ data WatchOptions {
 }
   where demo == (checker is none), "give either --checker or --demo",
     not demo or arguments.is_empty(), "--arg needs --checker"
+
+data WaitOptions {
+  timeout: Timeout?,  // how long to wait, which has no limit by default
+  state: cli.File?,   // the watcher's folder, in place of .uptohere
+}
 
 type Files = List<cli.File> where it.size > 0
 type Timeout = Duration where it > 0s
@@ -36,15 +44,25 @@ WatchOptions is cli.Cli {
   state as "--state FOLDER"
 }
 
+WaitOptions is cli.Cli {
+  timeout as "--timeout DURATION"
+  state as "--state FOLDER"
+}
+
 const stop_signals: List<unix.SignalKind> = [:int, :term, :hup, :quit, :xcpu]
 
+fn state_location(state: cli.File?) -> Location {
+  folder: Path = if state is some(named) { named.path() } else { ".uptohere" }
+  Location { folder, may_be_link: state is not none }
+}
+
 fn watch(files: [cli.File], options: WatchOptions) -> u8 {
-  folder: Path = if options.state is some(state) { state.path() } else { ".uptohere" }
-  location = status_file.Location { folder, may_be_link: options.state is not none }
+  location = state_location(options.state)
   opened = StatusFile.open(location, files) catch e {
     return match e {
       WouldOverwrite(_) => io.report(2, "uptohere: {e}")
-      io.Error { reason: :busy, .. } => io.report(1, "uptohere: another watcher is using {folder}")
+      io.Error { reason: :busy, .. } =>
+        io.report(1, "uptohere: another watcher is using {location.folder}")
       io.Error(_) => io.report(1, "uptohere: {e}")
     }
   }
@@ -62,17 +80,45 @@ fn watch(files: [cli.File], options: WatchOptions) -> u8 {
   0
 }
 
-fn main() -> u8 {
-  command = cli.read<UpToHere>("uptohere") catch e { return cli.report(e) }
-  :watch(files, options) = command else {
-    stand_in.serve() catch e { return io.report(1, "uptohere: {e}") }
-    return 0
-  }
-
+fn watch_until_signal(files: [cli.File], options: WatchOptions) -> u8 {
   (exit_code, received) = sockets.until_signal(stop_signals, checker.grace * 5, () => {
     with Log, Backlog = LogQueue.new() { log_queue.write_during(() => watch(files, options)) }
   })
 
   if received is some(signal) { Signals.exit_with_signal(signal) }
   exit_code
+}
+
+fn wait(options: WaitOptions) -> u8 {
+  location = state_location(options.state)
+  answer = asking.ask(location, Question {}, options.timeout else forever) catch e {
+    return match e {
+      NoAnswer(:no_watcher) =>
+        io.report(3, "uptohere: no watcher is running in {location.folder}, or it's suspended")
+      NoAnswer(:watcher_gone) =>
+        io.report(3, "uptohere: the watcher ended or was suspended before it answered")
+      NoAnswer(:timed_out) => io.report(4, "uptohere: the time ran out before there was an answer")
+      else => io.report(3, "uptohere: can't ask the watcher: {e}")
+    }
+  }
+
+  match answer {
+    :settled(settled) => {
+      io.write_stdout(settled.status) catch e { Log.line("uptohere: can't print the status: {e}") }
+      if settled.verdict is :met { 0 } else { 1 }
+    }
+    :unreadable => io.report(3, "uptohere: the watcher can't read the question")
+  }
+}
+
+fn main() -> u8 {
+  command = cli.read<UpToHere>("uptohere") catch e { return cli.report(e) }
+  match command {
+    :watch(files, options) => watch_until_signal(files, options)
+    :wait(options) => wait(options)
+    :stand_in => {
+      stand_in.serve() catch e { return io.report(1, "uptohere: {e}") }
+      0
+    }
+  }
 }

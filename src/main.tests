@@ -873,3 +873,81 @@ test "whatever links are planted, and whenever, nothing outside the project chan
     expect process.wait_for_exit(3s) == 143 and outside() == untouched
   })
 }
+
+// Expects a `wait` to end in time, and to print a status with these lines.
+fn expect_verdict(waiter: HostProcess, time: Duration, code: Int, lines: [Str] = []) {
+  expect waiter.wait_for_exit(time) == code and waiter.stderr() == ""
+  expect waiter.stdout().starts_with("state: ")
+  for line in lines { expect waiter.stdout().lines().has(line) }
+}
+
+fn expect_wait(arguments: Str, code: Int, lines: [Str] = []) {
+  expect_verdict(start_command("wait {arguments}"), 500ms, code, lines)
+}
+
+fn expect_no_verdict(waiter: HostProcess, time: Duration, code: Int) {
+  expect waiter.wait_for_exit(time) == code
+  expect waiter.stdout() == "" and waiter.stderr().lines().size == 1
+}
+
+fn save_in_place(path: Path, text: Str) {
+  main_host().run_function(() => {
+    writer = io.open_to_write(path)
+    writer.resize(0)
+    writer.add(text)
+  })
+}
+
+fn save_by_rename(path: Path, text: Str) { main_host().run_function(() => io.save(path, text)) }
+
+test "wait gives the verdict on what was saved just before it" with scenarios {
+  is_in_place = each(false, true)
+  with_files("Let a = 1. Claim a = 1.", "", () => {
+    _ = start_demo()
+    expect_wait("", 0, ["state: complete", "checked: 2 of 2"])
+    for round in 0..40 {
+      text = "Let a = 1. Claim a = {2 - round % 2}."
+      if is_in_place { save_in_place("a.v", text) } else { save_by_rename("a.v", text) }
+      waiter = start_command("wait")
+      if round % 2 == 0 {
+        expect_verdict(waiter, 500ms, 1, ["state: rejected", "checked: 1 of 2", "next: a.v:1:12"])
+      } else {
+        expect_verdict(waiter, 500ms, 0, ["state: complete"])
+      }
+
+      expect waiter.stdout() == status_text()
+    }
+  })
+}
+
+test "wait goes on through a restart of the checker" with scenarios {
+  with_files("Let a = 1. Hang.", "", () => {
+    waiter = start_command("wait")
+    _ = start_command("watch --demo --timeout 1s a.v")
+    expect_verdict(waiter, 4s, 1, ["state: stuck", "checked: 1 of 2", "restarts: 2"])
+  })
+}
+
+test "with no watcher, wait allows a second for one and makes no folder" with scenarios {
+  with_files("Let a = 1.", "", () => {
+    expect_no_verdict(start_command(each("wait", "wait --timeout 1s")), 1200ms, 3)
+    expect_no_verdict(start_command("wait --timeout 200ms"), 300ms, 4)
+    expect not main_host().run_function(() => io.exists(".uptohere"))
+
+    waiter = start_command("wait")
+    _ = tasks.sleep(900ms)
+    _ = start_demo()
+    expect_verdict(waiter, 500ms, 0)
+  })
+}
+
+test "wait gives up when the watcher ends or is suspended, however briefly" with scenarios {
+  signal: unix.SignalKind = each(:int, :term, :tstp, :kill)
+  with_files("Think 50000.", "", () => {
+    process = start_demo()
+    waiter = start_command("wait")
+    expect_no_verdict(start_command("wait --timeout 1s"), 1200ms, 4)
+    process.signal(signal)
+    expect_no_verdict(waiter, 500ms, 3)
+  })
+}

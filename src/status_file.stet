@@ -66,6 +66,14 @@ fn Location.refuse_if_linked_to(self, folder: io.Folder, watched: [cli.File]) {
   folder.remove(name, durable: false)
 }
 
+// Opens the folder without making it or locking it.
+pub fn Location.open(self) -> io.Folder {
+  @refuse_link()
+  folder = io.Folder.open_to_edit(@folder)
+  if not @leads_to(folder) { fail io.error(@folder, :changed) }
+  folder
+}
+
 fn Location.lock(self) -> Locked {
   @refuse_link()
   io.make_folders(@folder)
@@ -82,6 +90,12 @@ fn Location.lock(self) -> Locked {
 fn Location.leads_to(self, folder: io.Folder) -> Bool {
   found = if @may_be_link { io.stat(@folder) } else { io.stat_no_follow(@folder) }
   found is some(now) and folder.stat() is some(opened) and now.is_same_file(opened)
+}
+
+// The state folder, if it's still in its place and this watcher has it locked.
+pub fn StatusFile.folder(self) -> read io.Folder? {
+  held = try @locked
+  if (@location.leads_to(held.folder) catch _ { false }) { held.folder } else { none }
 }
 
 // A failure doesn't end the watcher, since that would throw away all of the checker's work. The

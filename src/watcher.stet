@@ -1,4 +1,4 @@
-// The event loop, which joins the files, the session, the checker and the status file.
+// The event loop, which joins the files, the session, the checker, the status file and the waiters.
 import cli
 import sockets { SignalQueue }
 import system
@@ -10,6 +10,7 @@ import ./session { Session }
 import ./sources { Sources }
 import ./status { Summary }
 import ./status_file { StatusFile }
+import ./waiters { Waiters }
 
 pub data Options { files: List<cli.File>, program: Program, timeout: Duration }
 
@@ -26,6 +27,7 @@ type Watcher {
   checker_name: Text,
   restarts: Int = 0,
   status_file: StatusFile,
+  waiters: Waiters,
   shown_at: MonotonicTime = MonotonicTime.distant_past(),
   is_status_stale: Bool = true,
   logged: Summary? = none,
@@ -63,6 +65,7 @@ pub fn run(options: Options, take status_file: StatusFile) {
     checker: Checker.new(options.program, options.timeout),
     checker_name: options.program.name(),
     status_file,
+    waiters: Waiters.new(options.files),
   }
 
   watcher.work_between_suspensions(options.files) catch e {
@@ -75,8 +78,13 @@ pub fn run(options: Options, take status_file: StatusFile) {
 }
 
 fn Watcher.stop(edit self) {
-  as_cleanup(() => @status_file.show(status.stopped))
+  as_cleanup(() => @show_stopped())
   @checker.shut_down()
+}
+
+fn Watcher.show_stopped(edit self) {
+  @status_file.show(status.stopped)
+  @waiters.close(@status_file.folder())
 }
 
 fn Watcher.work_between_suspensions(edit self, files: [cli.File]) {
@@ -90,7 +98,7 @@ fn Watcher.work_between_suspensions(edit self, files: [cli.File]) {
 
     // The signal isn't being caught now, so it does whatever it would have done. The first process
     // of a container can't be suspended.
-    @status_file.show(status.stopped)
+    @show_stopped()
     if Process.pid() > 1 { _ = ProcessControl.signal(Process.pid(), :tstp) }
 
     // What was read may be hours old, so nothing is marked until it has been read again.
@@ -104,8 +112,11 @@ fn Watcher.keep_in_step(edit self, ctrl_z: SignalQueue) {
   // Nobody was watching until now, so only what's read from here on may be marked.
   proved require @session.statements.is_empty()
 
+  // The first read may take longer than a waiter allows for a watcher to start.
+  @waiters.serve(@status_file.folder())
   while not tasks.is_canceled() {
     @load_saves()
+    if Clock.monotonic() >= @waiters.next_poll { @answer_waiters() }
     @send_requests()
     if Clock.monotonic() >= @status_time() { @show_status() }
     signal = @wait(ctrl_z)
@@ -121,9 +132,27 @@ fn Watcher.load_saves(edit self) {
   @show_status()
 }
 
+fn Watcher.answer_waiters(edit self) {
+  goals = @waiters.poll()
+  if goals.is_empty() { return }
+
+  // This comes after the questions have been read, so it finds every save from before they were
+  // asked.
+  @sources.look_for_saves()
+  @load_saves()
+  up_to_date = @sources.up_to_date_count()
+  for id, asked in goals {
+    verdict = asked.verdict(@sources.files, up_to_date, @session) else continue
+
+    // A script that reads the status next mustn't find an older one than it has just been given.
+    if @is_status_stale { @show_status() }
+    @waiters.reply(id, verdict, status.render(@sources.files, @session, @checker_name, @restarts))
+  }
+}
+
 fn Watcher.wait(edit self, signals: SignalQueue) -> unix.SignalKind? {
   checker_time = @checker.wake_time(@session.has_work())
-  wake_time = min(min(@status_time(), @sources.wake_time()), checker_time)
+  wake_time = min(min(@status_time(), @sources.wake_time()), min(checker_time, @waiters.next_poll))
   time_left = max(wake_time - Clock.monotonic(), 0s)
   (_, changes, signal) = tasks.race(
     () => @checker.wait(),
@@ -171,6 +200,7 @@ fn Watcher.status_time(self) -> MonotonicTime {
 
 fn Watcher.show_status(edit self) {
   @status_file.show(status.render(@sources.files, @session, @checker_name, @restarts))
+  @waiters.serve(@status_file.folder())
   @shown_at = Clock.monotonic()
   @is_status_stale = false
 
