@@ -8,12 +8,15 @@
 import codec
 import io
 import json { Json }
-import ./goal { Verdict }
+import ./goal { Line, Verdict }
+import ./places { Place }
 
-pub data Question is Json {}
+// With no file, it's about the whole proof.
+pub data Question is Json { file: Place? = none, line: Line? = none }
 
 pub type Answer =
   | settled(Settled)
+  | not_watched
   | unreadable  // The question is another user's, or from another version.
 
 pub data Settled { verdict: Verdict, status: Text }

@@ -5,8 +5,10 @@ import system
 import unix
 import ./asking { NoAnswer }
 import ./checker { Program }
+import ./goal
 import ./log_queue { Backlog, LogQueue }
 import ./mailbox { Question }
+import ./places { Place }
 import ./stand_in
 import ./status_file { Location, StatusFile, WouldOverwrite }
 import ./watcher
@@ -28,9 +30,11 @@ data WatchOptions {
     not demo or arguments.is_empty(), "--arg needs --checker"
 
 data WaitOptions {
+  file: cli.File?,    // wait only for this file and those before it
+  line: goal.Line?,   // and only for its statements that begin on or before this line
   timeout: Timeout?,  // how long to wait, which has no limit by default
   state: cli.File?,   // the watcher's folder, in place of .uptohere
-}
+} where line is none or file is not none, "--line needs a FILE"
 
 type Files = List<cli.File> where it.size > 0
 type Timeout = Duration where it > 0s
@@ -45,6 +49,8 @@ WatchOptions is cli.Cli {
 }
 
 WaitOptions is cli.Cli {
+  file as "FILE"
+  line as "--line N"
   timeout as "--timeout DURATION"
   state as "--state FOLDER"
 }
@@ -91,7 +97,8 @@ fn watch_until_signal(files: [cli.File], options: WatchOptions) -> u8 {
 
 fn wait(options: WaitOptions) -> u8 {
   location = state_location(options.state)
-  answer = asking.ask(location, Question {}, options.timeout else forever) catch e {
+  question = Question { file: options.file.map(file => Place.of(file.path())), line: options.line }
+  answer = asking.ask(location, question, options.timeout else forever) catch e {
     return match e {
       NoAnswer(:no_watcher) =>
         io.report(3, "uptohere: no watcher is running in {location.folder}, or it's suspended")
@@ -107,6 +114,7 @@ fn wait(options: WaitOptions) -> u8 {
       io.write_stdout(settled.status) catch e { Log.line("uptohere: can't print the status: {e}") }
       if settled.verdict is :met { 0 } else { 1 }
     }
+    :not_watched => io.report(2, "uptohere: {options.file?.text() else "FILE"} isn't watched")
     :unreadable => io.report(3, "uptohere: the watcher can't read the question")
   }
 }

@@ -1,20 +1,22 @@
 // Tells whether two paths name one file, which needn't exist yet.
+import file_details
 import io
+import json { Json }
+import system
 
 // A link that leads to nothing isn't followed.
 pub fn are_same(first: Path, second: Path) -> Bool {
   if io.is_same_file(first, second) { return true }
   is_inside = io.is_within(first, second) catch io.Error { reason: :invalid, .. } {
     // The system can't follow `..` out of a folder that's yet to be made.
-    return as_written(first) == as_written(second)
+    return as_written(first.display()) == as_written(second.display())
   }
 
   is_inside and io.is_within(second, first)
 }
 
 // The path with no `.`, doubled slash or name that `..` takes back.
-fn as_written(path: Path) -> Text {
-  text = path.display()
+fn as_written(text: Str) -> Text {
   var names = List<Str>()
   for name in text.split('/') {
     if name == ".." and names.last() is some(last) and last != ".." {
@@ -26,3 +28,58 @@ fn as_written(path: Path) -> Text {
 
   if text.starts_with("/") { "/{names.join("/")}" } else { names.join("/") }
 }
+
+// Where a path leads, in a form that another process can compare. Neither the watcher nor `wait`
+// may look at the other's paths, and they may be in different folders.
+pub data Place is Json {
+  // The file's absolute path. A link to a missing file has both its own and its target's.
+  paths: List<Text>,
+  identity: Identity? = none,
+}
+
+pub data Identity { device: Int, inode: Int }
+
+pub fn Place.of(path: Path) -> Place {
+  {
+    stat = io.stat(path) else fail io.error(path, :missing)
+    identity = Identity { device: stat.device, inode: stat.inode }
+    Place { paths: [io.real_path(path)], identity }
+  } catch _ {
+    Place { paths: paths_of_missing(path) }
+  }
+}
+
+fn paths_of_missing(path: Path) -> List<Text> {
+  (some(folder), some(name)) = (real_parent(path), path.name()) else {
+    // The limits don't let the program look at the working folder, except as a listed name's
+    // parent.
+    working_folder = real_parent(".uptohere") else "."
+    return [joined(working_folder, path.display())]
+  }
+
+  own = joined(folder, system.decode_file_name(name.bytes))
+  target = file_details.link_target(path) catch _ { return [own] }
+  [own, joined(folder, system.decode_file_name(target))]
+}
+
+fn real_parent(path: Path) -> Text? {
+  :ok(parent) = FileInfo.open_parent(path, :read) else return none
+  if FileInfo.real_path_of(parent) is :ok(text) { text } else { none }
+}
+
+fn joined(folder: Str, path: Str) -> Text {
+  as_written(if path.starts_with("/") { path } else { "{folder}/{path}" })
+}
+
+// The first of `watched` that's the same file.
+pub fn Place.find_in(self, watched: [Place]) -> Size? {
+  // A save since this place was found may have given its inode to another file, so paths come
+  // first.
+  named = watched.first_where(each => each.shares_path(self)) else self
+  watched.find_where(
+    each => each.shares_path(self)
+      or (each.identity is not none and each.identity == named.identity)
+  )
+}
+
+fn Place.shares_path(self, other: Place) -> Bool { @paths.any(path => other.paths.has(path)) }

@@ -4,6 +4,7 @@ import io
 import tasks
 import ./goal { Goal, Verdict }
 import ./mailbox { Answer, Mailbox, Settled }
+import ./places { Place }
 
 const poll_interval = 100ms
 
@@ -14,6 +15,8 @@ pub type Waiters {
   // It's kept when a removed mailbox is put back, which tells a waiter that it's the same watcher.
   name: Text,
   served: Served? = none,
+  // Each question is read once, since a save may break the hard link that its file was found by.
+  goals: Map<Text, Goal> = Map(),
   pub readonly next_poll: MonotonicTime = MonotonicTime.distant_past(),
   has_open_failed: Bool = false,
 }
@@ -64,22 +67,30 @@ pub fn Waiters.poll(edit self) -> Map<Text, Goal> {
   var goals = Map<Text, Goal>()
   if @served is some(served) {
     for id in (served.mailbox.unanswered() catch _ { [] }) {
-      if @read_goal(served.mailbox, id) is some(asked) { goals[id] = asked }
+      goals[id] = @goals.get(id) else @read_goal(served.mailbox, id) else continue
     }
   }
 
+  @goals = goals
   @next_poll = Clock.monotonic() + poll_interval
   goals
 }
 
 // Returns none if the question isn't whole yet, or has been refused.
 fn Waiters.read_goal(self, box: Mailbox, id: Str) -> Goal? {
-  question = box.question(id) catch _ {
+  whole = box.question(id) catch _ {
     @send(id, :unreadable)
     return none
   }
 
-  question.map(_ => Goal { file: @watched.size - 1 })
+  question = try whole
+  place = question.file else return Goal { file: @watched.size - 1 }
+  file = place.find_in(@watched.map(name => Place.of(name.path()))) else {
+    @send(id, :not_watched)
+    return none
+  }
+
+  Goal { file, line: question.line }
 }
 
 pub fn Waiters.reply(self, id: Str, verdict: Verdict, status: Str) {
