@@ -13,10 +13,16 @@ const poll_interval = 40ms
 
 pub fn ask(location: Location, question: Question, timeout: Duration) -> Answer {
   deadline = Clock.monotonic() + timeout
-  box = find_watcher(location, timeout)
+  var box = find_watcher(location, timeout)
   loop {
     if ask_once(box, question, deadline) is some(answer) { return answer }
-    if not box.is_served() { fail NoAnswer.watcher_gone }
+    if not box.is_served() {
+      // If the folder was removed, the same watcher has by now put back a mailbox of the same name.
+      successor = served_mailbox(location) else fail NoAnswer.watcher_gone
+      if successor.name != box.name { fail NoAnswer.watcher_gone }
+      box = successor
+    }
+
     pause(deadline)
   }
 }
