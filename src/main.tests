@@ -1150,3 +1150,78 @@ test "a full disk delays an answer, and refuses a question" with scenarios {
     expect_verdict(waiter, 500ms, 0)
   })
 }
+
+data Ask { is_first: Bool, line: AskedLine }
+type AskedLine = Int where 1 <= it <= 4
+data Round { revision: Revision, ask: Ask }
+type Rounds = List<Round> where it.size <= 5
+
+// The statements in the goal, or none if something unfinished is in it too. Each has its own line.
+fn Ask.statements(self, first: Version, second: Version) -> List<Step>? {
+  if not @is_first and first.is_unfinished { return none }
+  (earlier, last) = if @is_first { (List<Step>(), first) } else { (copy first.steps, second) }
+  if last.is_unfinished and @line >= last.steps.size { return none }
+  earlier + last.steps.first_items(@line)
+}
+
+fn Ask.is_right(self, exit_code: Int, first: Version, second: Version) -> Bool {
+  steps = @statements(first, second) else return exit_code == 1
+  if steps.has(:wrong) { return exit_code == 1 }
+  held = steps.map(step => step.text).join(" ")
+  exit_code == 0 and (steps.is_empty() or lines_in("stacks").has(held))
+}
+
+data Asked { ask: Ask, waiter: HostProcess, first_version: Int }
+
+test "every answer is true of the files as they were when it was asked for, or since" (
+  rounds: Rounds,
+) with scenarios {
+  set_time_limit(120s)
+  var first = Version { steps: [:one, :two] }, second = Version { steps: [:one] }
+  with_recording_checker(first.source(), second.source(), () => {
+    var versions = List<(Version, Version)>(), open = List<Asked>()
+    for count, Round { revision, ask } in rounds {
+      if revision.is_first { first = revision.version } else { second = revision.version }
+      write_file(if revision.is_first { "a.v" } else { "b.v" }, revision.version.source())
+      versions.push((first, second))
+      waiter = start_command("wait {if ask.is_first { "a.v" } else { "b.v" }} --line {ask.line}")
+      open.push(Asked { ask, waiter, first_version: count })
+
+      for _ in 0..(if count == rounds.size - 1 { 40 } else { revision.ticks }) {
+        _ = tasks.sleep(80ms)
+        open.retain(asked => {
+          code = asked.waiter.exit_code() else return true
+          expect versions[asked.first_version..].any(((a, b)) => asked.ask.is_right(code, a, b))
+          false
+        })
+      }
+    }
+
+    expect open.is_empty()
+  })
+}
+
+test "the checker is asked the same, however many are waiting" with scenarios {
+  waiter_count = each(0, 4)
+  with_recording_checker("one. two.", "three.", () => {
+    // The statement that moves is in neither file for a moment, and then one file is missing.
+    for (path, text, pause) in [
+      ("b.v", "three.", 1500ms),
+      ("a.v", "one.", 30ms),
+      ("b.v", "two. three.", 1s),
+      ("a.v", "", 1s),
+      ("a.v", "one.", 1s),
+      ("b.v", "two. wrong.", 1s),
+    ] {
+      if text.is_empty() { scenarios.remove_file(path) } else { write_file(path, text) }
+      for arguments in ["", "a.v", "b.v --line 1", "c.v"][..waiter_count] {
+        _ = start_command("wait {arguments}")
+      }
+
+      _ = tasks.sleep(pause)
+    }
+
+    expect lines_in("requests")
+      == ["check one.", "check two.", "check three.", "undo 2", "check wrong."]
+  })
+}
