@@ -16,3 +16,23 @@ sed -i 's/x199_999 = 999/x199_999 = y/' 199.v
 wait_for shows 'state: rejected'
 shows 'checked: 99998 of 100001'
 test "$(grep '^rewinding' log)" = 'rewinding to before statement 99999'
+
+"$PROGRAM" wait 199.v --line 998 > out
+grep -qx 'checked: 99998 of 100001' out
+if "$PROGRAM" wait 199.v --line 999 > out; then exit 1; fi
+grep -qx 'state: rejected' out
+
+# While the watcher is busy reading the large file, a save that only inotify can report comes just
+# before the question.
+sed 's/x100_1 = 1/x100_1 = y/' 100.v > wrong
+cp -p 100.v right
+touch -r right wrong
+for pause in 0.06 0.08 0.1 0.12; do
+  touch 200.v
+  sleep $pause
+  cp -p wrong 100.v
+  if "$PROGRAM" wait 100.v > out; then echo "the save was missed"; exit 1; fi
+  grep -qx 'next: ./100.v:1:1' out
+  cp -p right 100.v
+  "$PROGRAM" wait 100.v > out
+done
