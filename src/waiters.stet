@@ -64,10 +64,10 @@ pub fn Waiters.close(edit self, state: read io.Folder?) {
 
 // The goal of each question that's still open, by its id. What fails is tried at the next poll.
 pub fn Waiters.poll(edit self) -> Map<Text, Goal> {
-  var goals = Map<Text, Goal>()
+  var goals = Map<Text, Goal>(), found = List<Place>()
   if @served is some(served) {
     for id in (served.mailbox.unanswered() catch _ { [] }) {
-      goals[id] = @goals.get(id) else @read_goal(served.mailbox, id) else continue
+      goals[id] = @goals.get(id) else @read_goal(served.mailbox, id, edit found) else continue
     }
   }
 
@@ -76,8 +76,9 @@ pub fn Waiters.poll(edit self) -> Map<Text, Goal> {
   goals
 }
 
-// Returns none if the question isn't whole yet, or has been refused.
-fn Waiters.read_goal(self, box: Mailbox, id: Str) -> Goal? {
+// Returns none if the question isn't whole yet, or has been refused. The watched files' places are
+// `found` once for all the questions of a poll.
+fn Waiters.read_goal(self, box: Mailbox, id: Str, edit found: List<Place>) -> Goal? {
   whole = box.question(id) catch _ {
     @send(id, :unreadable)
     return none
@@ -85,7 +86,8 @@ fn Waiters.read_goal(self, box: Mailbox, id: Str) -> Goal? {
 
   question = try whole
   place = question.file else return Goal { file: @watched.size - 1 }
-  file = place.find_in(@watched.map(name => Place.of(name.path()))) else {
+  if found.is_empty() { found = @watched.map(name => Place.of(name.path())) }
+  file = place.find_in(found) else {
     @send(id, :not_watched)
     return none
   }
