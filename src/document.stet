@@ -28,6 +28,7 @@ pub fn File.parse(name: Str, source: [u8]) -> File {
 
 pub fn File.unavailable(name: Str, reason: Str) -> File {
   claim result.statements.is_empty() and result.blocker is not none
+  claim result.blocker?.first_line == 1
 
   File { name, blocker: Blocker { message: reason } }
 }

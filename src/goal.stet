@@ -1,5 +1,5 @@
 // What `wait` is waiting for, and whether the marks have settled it. It does no input or output.
-import ./document { File, checkable, is_at }
+import ./document { File, checkable, is_at, statement_count }
 import ./session { Session }
 import ./status
 
@@ -20,14 +20,15 @@ spec fn Goal.has(self, at: Int, line: Int) -> Bool {
 
 // Every statement in the goal is marked, and nothing in it is missing, unreadable or unfinished.
 spec fn Goal.holds(self, files: [File], checked: Int) -> Bool {
-  every at, file in files {
-    (if file.blocker is some(blocker) { not @has(at, blocker.first_line) })
-      and every offset, statement in file.statements {
-        if @has(at, statement.start.line) {
-          document.statement_count(files[..at]) + offset < checked
-        }
-      }
-  }
+  every at, file in files { @holds_in(file, at, checked - statement_count(files[..at])) }
+}
+
+// The same of one file, given how many marks are left over from those before it.
+spec fn Goal.holds_in(self, file: File, at: Int, marks: Int) -> Bool {
+  (if file.blocker is some(blocker) { not @has(at, blocker.first_line) })
+    and every offset, statement in file.statements {
+      if @has(at, statement.start.line) { offset < marks }
+    }
 }
 
 // Returns none if there's more to wait for. Only the first `up_to_date` files are as last saved.
@@ -56,6 +57,18 @@ pub fn Goal.verdict(self, files: [File], up_to_date: Size, session: Session) -> 
     result == :met
   }
 
+  prove every at, file in files {
+    every offset, statement in file.statements {
+      every index: Int {
+        if is_at(files, index, at, offset) and index < session.checked {
+          session.accepted[index] == statement.text
+        }
+      }
+    }
+  } by {
+    document.order_is_kept(files, index, at, offset)
+  }
+
   if @file >= up_to_date { return none }
   if @is_met(files, session.checked) { return :met }
   if status.summarize(files, session).state is :checking { none } else { :stopped_short }
@@ -66,6 +79,12 @@ fn Goal.is_met(self, files: [File], checked: Size) -> Bool {
 
   var rest: Int = checked
   for at, file in files {
+    // So far, all of the goal that's in the files before this one is met.
+    invariant rest == max(checked - statement_count(files[..at]), 0)
+    invariant every done, earlier in files[..at] {
+      @holds_in(earlier, done, checked - statement_count(files[..done]))
+    }
+
     if at > @file { break }
     last_line = if at == @file { @line } else { none }
     marked = min(rest, file.statements.size)

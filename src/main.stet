@@ -96,6 +96,8 @@ fn watch_until_signal(files: [cli.File], options: WatchOptions) -> u8 {
 }
 
 fn wait(options: WaitOptions) -> u8 {
+  claim (result == 0) == (last asking.ask returned :settled(heard) and heard.verdict is :met)
+
   location = state_location(options.state)
   question = Question { file: options.file.map(file => Place.of(file.path())), line: options.line }
   answer = asking.ask(location, question, options.timeout else forever) catch e {

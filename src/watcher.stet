@@ -6,6 +6,7 @@ import tasks
 import unix
 import ./checker { Checker, Program }
 import ./document
+import ./goal { Goal }
 import ./session { Session }
 import ./sources { Sources }
 import ./status { Summary }
@@ -50,6 +51,12 @@ pub fn run(options: Options, take status_file: StatusFile) {
   // No status is written but the one that was just worked out, or the one that marks nothing.
   claim before StatusFile.show(_, text) {
     text == status.stopped or (last status.render returned rendered and rendered == text)
+  }
+
+  // A waiter gets only a verdict and a status that were just worked out.
+  claim before Waiters.reply(_, _, verdict, text) {
+    (last Goal.verdict returned some(reached) and reached == verdict)
+      and (last status.render returned rendered and rendered == text)
   }
 
   // It takes the marks away before it suspends itself, and before it ends.
@@ -133,11 +140,20 @@ fn Watcher.load_saves(edit self) {
 }
 
 fn Watcher.answer_waiters(edit self) {
+  // Saves are looked for after the questions are read, so none from before a question is left out.
+  claim before Sources.up_to_date_count(_) {
+    after Waiters.poll returned _ { Sources.look_for_saves returned _ }
+  }
+
+  claim before Goal.verdict(_, _, up_to_date, _) {
+    last Sources.up_to_date_count returned count and count == up_to_date
+  }
+
+  claim Checker.send never called and Checker.cancel never called
+
   goals = @waiters.poll()
   if goals.is_empty() { return }
 
-  // This comes after the questions have been read, so it finds every save from before they were
-  // asked.
   @sources.look_for_saves()
   @load_saves()
   up_to_date = @sources.up_to_date_count()
