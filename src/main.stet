@@ -16,8 +16,8 @@ import ./watcher
 // Keeps a proof checker in step with files as they're edited.
 type UpToHere =
   | watch(files: Files, WatchOptions)  // check the files in this order, and again at each save
-  | wait(WaitOptions)  // wait for the running watcher's verdict on all that has been saved
-  | stand_in  // be a checker of simple arithmetic, for demonstrations
+  | wait(WaitOptions)                  // wait for the running watcher's verdict on what was saved
+  | stand_in                           // be a checker of simple arithmetic, for demonstrations
 
 data WatchOptions {
   checker: cli.Setting?,  // the checker to run

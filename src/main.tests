@@ -1225,3 +1225,19 @@ test "the checker is asked the same, however many are waiting" with scenarios {
       == ["check one.", "check two.", "check three.", "undo 2", "check wrong."]
   })
 }
+
+test "a watched link is still the goal if it's pointed elsewhere just after the question"
+    with scenarios {
+  lead = 20ms * each(1..=5)
+  with_files("Claim 1 = 1.", "Claim 1 = 1. Think 2000.", () => {
+    write_file("c.v", "Claim 1 = 2.")
+    make_link("b.v", "link.v")
+    make_link("c.v", "new_link.v")
+    _ = start_command("watch --demo a.v link.v")
+    _ = tasks.sleep(500ms + lead)
+    waiter = start_command("wait link.v")
+    _ = tasks.sleep(10ms)
+    main_host().run_function(() => io.rename("new_link.v", "link.v"))
+    expect_verdict(waiter, 500ms, 1, ["next: link.v:1:1"])
+  })
+}

@@ -32,7 +32,7 @@ fn as_written(text: Str) -> Text {
 // Where a path leads, in a form that another process can compare. Neither the watcher nor `wait`
 // may look at the other's paths, and they may be in different folders.
 pub data Place is Json {
-  // The file's absolute path. A link to a missing file has both its own and its target's.
+  // Absolute paths. A link has its own as well as its target's, since it may be about to change.
   paths: List<Text>,
   identity: Identity? = none,
 }
@@ -40,26 +40,21 @@ pub data Place is Json {
 pub data Identity { device: Int, inode: Int }
 
 pub fn Place.of(path: Path) -> Place {
-  {
-    stat = io.stat(path) else fail io.error(path, :missing)
-    identity = Identity { device: stat.device, inode: stat.inode }
-    Place { paths: [io.real_path(path)], identity }
-  } catch _ {
-    Place { paths: paths_of_missing(path) }
-  }
-}
-
-fn paths_of_missing(path: Path) -> List<Text> {
   (some(folder), some(name)) = (real_parent(path), path.name()) else {
-    // The limits don't let the program look at the working folder, except as a listed name's
-    // parent.
-    working_folder = real_parent(".uptohere") else "."
-    return [joined(working_folder, path.display())]
+    // The limits hide the working folder, except as the parent of a name that they list.
+    return Place { paths: [joined(real_parent(".uptohere") else ".", path.display())] }
   }
 
   own = joined(folder, system.decode_file_name(name.bytes))
-  target = file_details.link_target(path) catch _ { return [own] }
-  [own, joined(folder, system.decode_file_name(target))]
+  {
+    stat = io.stat(path) else fail io.error(path, :missing)
+    identity = Identity { device: stat.device, inode: stat.inode }
+    Place { paths: [own, io.real_path(path)], identity }
+  } catch _ {
+    // The system won't follow a link to a missing file.
+    target = file_details.link_target(path) catch _ { return Place { paths: [own] } }
+    Place { paths: [own, joined(folder, system.decode_file_name(target))] }
+  }
 }
 
 fn real_parent(path: Path) -> Text? {
@@ -73,8 +68,7 @@ fn joined(folder: Str, path: Str) -> Text {
 
 // The first of `watched` that's the same file.
 pub fn Place.find_in(self, watched: [Place]) -> Size? {
-  // A save since this place was found may have given its inode to another file, so paths come
-  // first.
+  // Paths come first, since a save may by now have given this file's inode to another.
   named = watched.first_where(each => each.shares_path(self)) else self
   watched.find_where(
     each => each.shares_path(self)
