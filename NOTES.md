@@ -4,6 +4,8 @@
 - Should `wait` exit with 3 when SIGTTIN or SIGTTOU suspends the watcher? The ticket says "by whatever
   signal", but a Stet program can't catch those two, and from outside they look like SIGSTOP. So they
   count as freezing it: there's no answer until it's resumed.
+- Should `wait` follow every link to a watched file that's missing? That would need `may read
+  anything` in package.stet, so for now it has the limits that README.md gives.
 
 ## Rules that must always hold
 1. A statement is marked checked only if it, and everything before it, match what the checker
