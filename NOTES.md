@@ -1,11 +1,9 @@
 # Notes
 
 ## Open questions
-- Should `wait` exit with 3 when SIGTTIN or SIGTTOU suspends the watcher? The ticket says "by whatever
-  signal", but a Stet program can't catch those two, and from outside they look like SIGSTOP. So they
-  count as freezing it: there's no answer until it's resumed.
-- Should `wait` follow every link to a watched file that's missing? That would need `may read
-  anything` in package.stet, so for now it has the limits that README.md gives.
+- Should a file that goes missing or unreadable, or a comment left open above other statements, start
+  the time for `--rewind-delay` again? The ticket speaks only of saves that remove statements. For now
+  they do, and so does mending them, since a rewind that's late costs less than one that's early.
 
 ## Rules that must always hold
 1. A statement is marked checked only if it, and everything before it, match what the checker
@@ -24,11 +22,14 @@
    when I asked or at some time since.
 10. Waiting never changes what the checker is asked, and never keeps the watcher from watching.
 11. What `wait` keeps in the state folder doesn't pile up, and replaces no file of mine.
+12. No undo or cancel is sent sooner than `--rewind-delay` after the last save that changed a
+    statement, and one that's still needed then is sent.
 
 ## Other rules
 - These stay as README.md gives them, by the owner's choice: the punctuation, with `...` and quotes in
   comments; `A *(* why *)m` being sent as `A *m`; our own protocol; two tries for a statement; the
-  waits of 10 s and 50 ms; and exit code 1 when the checker can't be started again.
+  waits of 10 s and 50 ms; exit code 1 when the checker can't be started again; and the limits of
+  `wait` on links to a missing file.
 - How much space there is never counts. At a bracket, a name is made of Unicode's letters, marks and
   numbers, `_` and `'`. Elsewhere, all that's outside ASCII counts as a letter, and so does a period.
 - Outside the places that README.md lists, a comment that touches two letters or two symbols counts
@@ -42,6 +43,15 @@
   are shown as being written.
 - Nothing is undone or canceled until there's a different statement to check. So a missing file or
   an unclosed comment takes the marks away, and mending it brings them back with no checking.
+- The time for `--rewind-delay` runs from when a save takes effect. Each file's statements are
+  compared with those last read from it, even past a file that's missing or unfinished. So moving a
+  statement to another file starts the time again, and a slow save or Ctrl-Z alone doesn't.
+- When that time is up, a save that's under way is waited for until it takes effect. One that isn't
+  over within a second holds up no rewind in an earlier file, and counts once it's over.
+- A check that goes on during the delay keeps its timeout. If it's accepted while its text is
+  replaced, that counts when the text comes back. If it's rejected then, it's tried again.
+- A checker that's lost during the delay leaves nothing to undo, so the new one starts on the files as
+  they are.
 - A rejected or stuck statement is tried again only once it, or one before it, has changed.
 - A lost checker counts against a statement only if its check hadn't been canceled. Any answer to a
   check at that place, or a change before it, gives the statement both of its tries again.
@@ -72,6 +82,7 @@
   keeps trying.
 - If `.uptohere` becomes a link, the status can't be written. Nothing behind the link is changed or
   stays locked, even the watcher's own old status. A link at the status's own name is replaced.
+- SIGTTIN and SIGTTOU count as freezing the watcher, so `wait` gets no answer until it's resumed.
 - `wait` exits with 1 only once checking has stopped, even if a file in the goal is already known to
   be missing. It waits for a save in the goal even if an earlier statement is rejected.
 - A save in the goal that's together with one after the goal takes effect with it, so `wait` may take
