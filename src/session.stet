@@ -115,6 +115,17 @@ pub fn Session.has_work(self) -> Bool {
   @is_restoring() or (@checked < @statements.size and @trouble() is none)
 }
 
+// Whether the next thing to send is an undo or a cancel, which would throw work away.
+pub fn Session.needs_rewind(self) -> Bool { @needs_undo() or @needs_cancel() }
+
+fn Session.needs_undo(self) -> Bool { @pending is none and @held > @checked and @has_work() }
+
+fn Session.needs_cancel(self) -> Bool {
+  open = @pending else return false
+  :check(text) = open.request.action else return false
+  not open.is_canceled and not @is_next(text) and @checked < @statements.size
+}
+
 // Returns the request to send now. Nothing is undone until there's a different statement to put in
 // its place, so a file that's missing or unfinished for a while loses no work.
 pub fn Session.next_request(edit self) -> Request? {
@@ -187,8 +198,7 @@ pub fn Session.next_cancel(edit self) -> Int? {
   }
 
   open = try @pending
-  :check(text) = open.request.action else return none
-  if open.is_canceled or @is_next(text) or @checked == @statements.size { return none }
+  if not @needs_cancel() { return none }
   @pending = Pending { ..open, is_canceled: true }
   @last_id
 }

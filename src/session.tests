@@ -103,6 +103,40 @@ test "a check that was canceled is tried again if its text comes back" {
   expect session.agree() == [:check("a")]
 }
 
+test "a rewind is needed only to replace what the checker holds or is checking" {
+  (statements, is_needed) = each<(List<Text>, Bool)>(
+    (["x", "b"], true),
+    (["a", "x"], true),
+    (["a", "b", "c"], false),
+    (["a"], false),
+  )
+  var session = loaded(["a", "b"])
+  _ = session.send()
+  _ = session.reply(:ok)
+  _ = session.send()
+  session.load(statements)
+  expect session.needs_rewind() == is_needed
+  _ = session.reply(:ok)
+  expect session.needs_rewind() == is_needed
+
+  session.load(["a", "b"])
+  expect not session.needs_rewind() and session.checked == 2
+}
+
+test "mending a rejected statement needs no rewind, and a slip before it forgets nothing" {
+  var session = loaded(["a"])
+  _ = session.agree()
+  session.load(["a", "bad"])
+  _ = session.send()
+  _ = session.reply(:rejected("no"))
+  session.load(["x", "bad"])
+  expect session.needs_rewind()
+  session.load(["a", "bad"])
+  expect session.trouble() == :rejected("no")
+  session.load(["a", "good"])
+  expect not session.needs_rewind()
+}
+
 fn lost_at_c() -> Session {
   var session = loaded(["a", "b"])
   _ = session.agree()
