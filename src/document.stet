@@ -5,7 +5,13 @@ import ./statements { Position, Statement }
 // `first_line`, which may be before the flaw that's `at`.
 pub data Blocker { message: Text, at: Position? = none, first_line: Int = 1 }
 
-pub data File { name: Text, statements: List<Statement> = [], blocker: Blocker? = none }
+pub data File {
+  name: Text,
+  statements: List<Statement> = [],
+  blocker: Blocker? = none,
+  // It hasn't been read, so nobody knows yet whether its statements have changed.
+  is_being_written: Bool = false,
+}
 
 // The file in the form that `statements.reading` gives.
 pub spec fn File.as_reading(self) -> [[u8]?] {
@@ -31,6 +37,10 @@ pub fn File.unavailable(name: Str, reason: Str) -> File {
   claim result.blocker?.first_line == 1
 
   File { name, blocker: Blocker { message: reason } }
+}
+
+pub fn File.being_written(name: Str) -> File {
+  File { ..File.unavailable(name, "it's being written"), is_being_written: true }
 }
 
 pub spec fn statement_count(files: [File]) -> Int {

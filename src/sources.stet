@@ -68,7 +68,7 @@ pub fn Sources.open(names: [cli.File]) -> Sources {
 
   // The first `refresh` reads every file that isn't open for writing.
   save = Save.settled(Clock.monotonic())
-  files = names.map(name => being_written(name))
+  files = names.map(name => File.being_written(name.text()))
   Sources { files, sources: names.map(name => Source { name, stat: stat_of(name), save }), watcher }
 }
 
@@ -76,8 +76,6 @@ pub fn Sources.open(names: [cli.File]) -> Sources {
 fn stat_of(name: cli.File) -> io.Stat? {
   io.stat(name.path()) catch _ { none }
 }
-
-fn being_written(name: cli.File) -> File { File.unavailable(name.text(), "it's being written") }
 
 // When `refresh` next has something to do, if no change comes before then.
 pub fn Sources.wake_time(self) -> MonotonicTime {
@@ -233,7 +231,12 @@ fn Sources.catch_up(edit self) -> Bool {
   for index, edit source in @sources {
     source.behind_since = none
     latest = source.held_back.take()
-    file = if source.save is none { latest else continue } else { being_written(source.name) }
+    file = if source.save is none {
+      latest else continue
+    } else {
+      File.being_written(source.name.text())
+    }
+
     if file != @files[index] {
       @files[index] = file
       has_changed = true
