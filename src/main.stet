@@ -20,11 +20,12 @@ type UpToHere =
   | stand_in                           // be a checker of simple arithmetic, for demonstrations
 
 data WatchOptions {
-  checker: cli.Setting?,  // the checker to run
-  arguments: List<Text>,  // an argument for the checker
-  demo: Bool,             // run the stand-in checker
-  timeout: Timeout = 5m,  // how long the checker may take over one statement
-  state: cli.File?,       // where to keep the status file, in place of .uptohere
+  checker: cli.Setting?,     // the checker to run
+  arguments: List<Text>,     // an argument for the checker
+  demo: Bool,                // run the stand-in checker
+  timeout: Timeout = 5m,     // how long the checker may take over one statement
+  rewind_delay: Delay = 0s,  // how long after a statement changes to hold off an undo or a cancel
+  state: cli.File?,          // where to keep the status file, in place of .uptohere
 }
   where demo == (checker is none), "give either --checker or --demo",
     not demo or arguments.is_empty(), "--arg needs --checker"
@@ -38,6 +39,7 @@ data WaitOptions {
 
 type Files = List<cli.File> where it.size > 0
 type Timeout = Duration where it > 0s
+type Delay = Duration where it >= 0s
 
 UpToHere is cli.Cli
 
@@ -45,6 +47,7 @@ WatchOptions is cli.Cli {
   checker as "--checker PROGRAM"
   arguments as "--arg WORD"
   timeout as "--timeout DURATION"
+  rewind_delay as "--rewind-delay DURATION"
   state as "--state FOLDER"
 }
 
@@ -79,7 +82,14 @@ fn watch(files: [cli.File], options: WatchOptions) -> u8 {
     :stand_in
   }
 
-  watcher.run(watcher.Options { files, program, timeout: options.timeout }, opened) catch e {
+  settings = watcher.Options {
+    files,
+    program,
+    timeout: options.timeout,
+    rewind_delay: options.rewind_delay,
+  }
+
+  watcher.run(settings, opened) catch e {
     return io.report(1, "uptohere: can't run {program.name()}: {system.unquoted_line(e.reason)}")
   }
 

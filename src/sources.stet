@@ -171,6 +171,9 @@ pub fn Sources.up_to_date_count(self) -> Size {
   @sources.size
 }
 
+// Whether a save has been noted that `files` doesn't show yet, not even as being written.
+pub fn Sources.is_behind(self) -> Bool { @sources.any(source => source.behind_since is not none) }
+
 // Whether each file that's known to be in the middle of a save stops the checking there.
 pub spec fn Sources.shows_every_save(self) -> Bool {
   every index, source in @sources {

@@ -7,13 +7,19 @@ import unix
 import ./checker { Checker, Program }
 import ./document
 import ./goal { Goal }
+import ./rewind_delay { RewindDelay }
 import ./session { Session }
 import ./sources { Sources }
 import ./status { Summary }
 import ./status_file { StatusFile }
 import ./waiters { Waiters }
 
-pub data Options { files: List<cli.File>, program: Program, timeout: Duration }
+pub data Options {
+  files: List<cli.File>,
+  program: Program,
+  timeout: Duration,
+  rewind_delay: Duration,
+}
 
 // A fast checker would otherwise spend its time waiting for the status to be written.
 const status_interval = 50ms
@@ -24,6 +30,7 @@ const refresh_interval = 1s
 type Watcher {
   sources: Sources,
   session: Session,
+  delay: RewindDelay,
   checker: Checker,
   checker_name: Text,
   restarts: Int = 0,
@@ -69,6 +76,7 @@ pub fn run(options: Options, take status_file: StatusFile) {
   var watcher = Watcher {
     sources: Sources.open(options.files),
     session: Session.new(),
+    delay: RewindDelay.new(options.rewind_delay, options.files.size),
     checker: Checker.new(options.program, options.timeout),
     checker_name: options.program.name(),
     status_file,
@@ -136,6 +144,7 @@ fn Watcher.keep_in_step(edit self, ctrl_z: SignalQueue) {
 fn Watcher.load_saves(edit self) {
   if not @sources.refresh() { return }
   @session.load(document.texts(@sources.files))
+  @delay.note(@sources.files, Clock.monotonic())
   @show_status()
 }
 
@@ -167,7 +176,7 @@ fn Watcher.answer_waiters(edit self) {
 }
 
 fn Watcher.wait(edit self, signals: SignalQueue) -> unix.SignalKind? {
-  checker_time = @checker.wake_time(@session.has_work())
+  checker_time = min(@checker.wake_time(@session.has_work()), @delay.wake_time(Clock.monotonic()))
   wake_time = min(min(@status_time(), @sources.wake_time()), min(checker_time, @waiters.next_poll))
   time_left = max(wake_time - Clock.monotonic(), 0s)
   (_, changes, signal) = tasks.race(
@@ -181,12 +190,23 @@ fn Watcher.wait(edit self, signals: SignalQueue) -> unix.SignalKind? {
 }
 
 fn Watcher.send_requests(edit self) {
+  if @session.needs_rewind() and not @may_rewind() { return }
   if @session.next_cancel() is some(id) { @checker.cancel(id) }
   if @checker.is_ready() and @session.next_request() is some(request) {
     if request.action is :undo(keep) { Log.line("rewinding to before statement {keep + 1}") }
 
     @checker.send(request)
   }
+}
+
+fn Watcher.may_rewind(edit self) -> Bool {
+  if @delay.is_off() { return true }
+  if @delay.is_running(Clock.monotonic()) { return false }
+
+  // A save from the last moment may take the slip back, or start the time again.
+  @sources.look_for_saves()
+  @load_saves()
+  not @sources.is_behind() and not @delay.is_running(Clock.monotonic())
 }
 
 fn Watcher.handle(edit self, event: checker.Event) {
