@@ -36,3 +36,19 @@ for pause in 0.06 0.08 0.1 0.12; do
   cp -p right 100.v
   "$PROGRAM" wait 100.v > out
 done
+
+# With a delay, a slip in the very first statement costs no checking, and one that stays is undone.
+kill $watcher
+wait $watcher || true
+: > log
+sed -i 's/x199_999 = y/x199_999 = 999/' 199.v
+start --demo --rewind-delay 10s ./*.v
+wait_for shows 'checked: 100001 of 100001'
+cp wrong 100.v
+wait_for shows 'checked: 0 of 100001'
+cp right 100.v
+"$PROGRAM" wait > out
+test "$(rewinds)" = 0
+cp wrong 100.v
+wait_for shows 'state: rejected'
+test "$(grep '^rewinding' log)" = 'rewinding to before statement 1'
