@@ -21,6 +21,7 @@ pub spec fn File.as_reading(self) -> [[u8]?] {
 
 pub fn File.parse(name: Str, source: [u8]) -> File {
   claim result.name == name and result.as_reading() == statements.reading(source)
+  claim not result.is_being_written
 
   statements.Split { statements: found, flaw } = statements.split(source)
   blocker = flaw.map(each => Blocker {

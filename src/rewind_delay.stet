@@ -14,10 +14,37 @@ pub fn RewindDelay.new(duration: Duration, file_count: Size) -> RewindDelay {
 
 pub fn RewindDelay.is_off(self) -> Bool { @duration == 0s }
 
+// Whether every file that has been read has the statements that were last seen in it.
+pub spec fn RewindDelay.has_seen(self, files: [File]) -> Bool {
+  every at, file in files {
+    file.is_being_written
+      or (at < @seen.size and @seen[at] == file.statements.map(statement => statement.text))
+  }
+}
+
 // Takes the files as they are after a save, and starts the time again if a statement has changed.
 pub fn RewindDelay.note(edit self, files: [File], now: MonotonicTime) {
+  claim @duration == old @duration and (@is_off() or @has_seen(files))
+  claim @ends_at
+    == if @is_off() or (old self).has_seen(files) { old @ends_at } else { now + @duration }
+
+  // A file that's being written is compared, once it's read, with what it had before.
+  claim every at, file in files {
+    if file.is_being_written { @seen.get(at) == (old @seen).get(at) }
+  }
+
   if @is_off() { return }
   for at, file in files {
+    // So far, only the files before this one have been compared.
+    invariant @duration == old @duration and @seen.size == old @seen.size
+    invariant @has_seen(files[..at])
+    invariant every other in 0..@seen.size {
+      if other >= at or files[other].is_being_written { @seen[other] == (old @seen)[other] }
+    }
+
+    invariant @ends_at
+      == if (old self).has_seen(files[..at]) { old @ends_at } else { now + @duration }
+
     if file.is_being_written { continue }
     texts = file.statements.map(statement => statement.text)
     if texts != @seen[at] {

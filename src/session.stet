@@ -149,6 +149,9 @@ pub fn Session.next_request(edit self) -> Request? {
       }
   }
 
+  // `needs_rewind` foretells each undo, and no check.
+  claim if result is some(request) { (request.action is :undo(_)) == (old self).needs_rewind() }
+
   // A failure is remembered through a restore, and so is a loss until an earlier statement changes.
   claim @trouble() == (old self).trouble()
   claim every place: Int {
@@ -196,6 +199,9 @@ pub fn Session.next_cancel(edit self) -> Int? {
   } else {
     result is none and @pending == old @pending
   }
+
+  // `needs_rewind` foretells each cancel, and is otherwise false while a request is open.
+  claim (result is not none) == (old @pending is not none and (old self).needs_rewind())
 
   open = try @pending
   if not @needs_cancel() { return none }

@@ -56,7 +56,7 @@ pub type Sources {
 }
 
 pub fn Sources.open(names: [cli.File]) -> Sources {
-  claim every file in result.files { file.statements.is_empty() }
+  claim every file in result.files { file.statements.is_empty() and file.is_being_written }
 
   watcher: unix.Watcher? = match Watch.open() {
     :ok(opened) => opened

@@ -42,6 +42,8 @@ type Watcher {
 }
   // The session's marks are on the files as they were last read, and never on an earlier version.
   claim @session.statements == document.checkable(@sources.files)
+  // No change to a statement takes effect without the delay's knowing of it.
+  claim @delay.is_off() or @delay.has_seen(@sources.files)
 
 // Runs until the task is canceled, or the checker can't be started.
 pub fn run(options: Options, take status_file: StatusFile) {
@@ -54,6 +56,10 @@ pub fn run(options: Options, take status_file: StatusFile) {
   claim before Session.receive(_, answer) {
     last Checker.next_event returned some(:answer(heard)) and heard == answer
   }
+
+  // Nothing reaches the checker by a way that skips the delay.
+  claim never uses Checker.send except [Watcher.send_requests]
+  claim never uses Checker.cancel except [Watcher.send_requests]
 
   // No status is written but the one that was just worked out, or the one that marks nothing.
   claim before StatusFile.show(_, text) {
@@ -142,6 +148,9 @@ fn Watcher.keep_in_step(edit self, ctrl_z: SignalQueue) {
 
 // Marks on text that has changed are taken back at once.
 fn Watcher.load_saves(edit self) {
+  // The delay runs from the latest reading of the clock, and never from an earlier time.
+  claim before RewindDelay.note(_, _, now) { last Clock.monotonic returned time and time == now }
+
   if not @sources.refresh() { return }
   @session.load(document.texts(@sources.files))
   @delay.note(@sources.files, Clock.monotonic())
@@ -190,6 +199,14 @@ fn Watcher.wait(edit self, signals: SignalQueue) -> unix.SignalKind? {
 }
 
 fn Watcher.send_requests(edit self) {
+  claim before Checker.cancel(_, _) { last Watcher.may_rewind returned true }
+  claim before Checker.send(_, request) {
+    request.action is :check(_) or last Watcher.may_rewind returned true
+  }
+
+  // Nothing else is held off.
+  claim if not (old @session).needs_rewind() { Watcher.may_rewind never called }
+
   if @session.needs_rewind() and not @may_rewind() { return }
   if @session.next_cancel() is some(id) { @checker.cancel(id) }
   if @checker.is_ready() and @session.next_request() is some(request) {
@@ -200,6 +217,16 @@ fn Watcher.send_requests(edit self) {
 }
 
 fn Watcher.may_rewind(edit self) -> Bool {
+  // With no delay, nothing is held off, and nothing else is done differently.
+  claim if old @delay.duration == 0s { result and identical(self, old self) }
+
+  // Otherwise the time has to be up, even after a look for saves, and none may be yet to count.
+  claim if result and old @delay.duration != 0s {
+    Sources.look_for_saves returned _
+      and not @sources.is_behind()
+      and (last Clock.monotonic returned now and now >= @delay.ends_at)
+  }
+
   if @delay.is_off() { return true }
   if @delay.is_running(Clock.monotonic()) { return false }
 
