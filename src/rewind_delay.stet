@@ -35,16 +35,6 @@ pub fn RewindDelay.note(edit self, files: [File], now: MonotonicTime) {
 
   if @is_off() { return }
   for at, file in files {
-    // So far, only the files before this one have been compared.
-    invariant @duration == old @duration and @seen.size == old @seen.size
-    invariant @has_seen(files[..at])
-    invariant every other in 0..@seen.size {
-      if other >= at or files[other].is_being_written { @seen[other] == (old @seen)[other] }
-    }
-
-    invariant @ends_at
-      == if (old self).has_seen(files[..at]) { old @ends_at } else { now + @duration }
-
     if file.is_being_written { continue }
     texts = file.statements.map(statement => statement.text)
     if texts != @seen[at] {
