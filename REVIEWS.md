@@ -1,5 +1,89 @@
 # Reviews
 
+## 2027-01-07, of 92abd31
+Five bugs. The first two can pass a false proof. The code is as it was for the review below, whose
+findings aren't repeated here.
+
+### Bugs
+**1. README.md's commit hook lets a false proof be committed.**
+- Input: install the hook as it's printed. a.v is `Think 3000. Claim 1 = 2.` Stage it, start
+  `watch --demo a.v`, and run `git commit`. A second later, while the hook waits, save a.v as
+  `Think 3000. Claim 1 = 1.` The hook may wait for ten minutes, so there's time to go on editing.
+- Right answer: the commit is refused, as it is without that save. The hook is there to see that what's
+  committed is checked, and its own comment says that the saved files have to be what's staged.
+- What it did: it printed `state: complete`, and the commit was made, with `Claim 1 = 2.` in it.
+  `wait` itself was right about the saved text.
+- A watched file that was never added gets through too. Watch a.v, which is `Let a = 1.`, and b.v, which
+  is `Claim a = 1.`, and stage only b.v. The commit is made, without the definition.
+
+**2. Once the project's folder is renamed, a file behind a link is read half written.**
+- Input: in a folder p, a.v is a link to s/a.v, which is `Claim 1 = 1. Claim 2 = 2.` Run
+  `watch --demo a.v` there until `complete`, and rename p to q. Remove s/a.v, open a new one, and write
+  `Claim 1 = 1.` After 0.3 s run `wait --timeout 1s`, and then write ` Claim 1 = 2.` and close it.
+- Right answer: `wait` exits with 4, as it does without the rename or without the link. README.md says
+  that a file isn't read while it's open for writing, even behind a link, and that `wait` waits for it.
+- What it did: `wait` exited with 0 at once, and printed `complete` and `checked: 1 of 1`. The log said
+  `Limits: denied a read of "…/q/s/a.v", which package.stet doesn't list`.
+- It loses work too. Watch another file after a.v, and have the new s/a.v stay empty for 0.3 s and then
+  differ only by a comment. The log says `rewinding to before statement 1` twice, against rule 3.
+
+**3. On a terminal with `stty tostop`, a checker that prints a warning is stuck.**
+- Input: in an interactive shell, run `stty tostop` and then the watcher, in the foreground. a.v is
+  `A. B.`, and the checker prints one line on standard error before each `ok`.
+- Right answer: `complete`, with the warnings shown, as without `tostop`. README.md says that the
+  checker's standard error is the watcher's, and nothing was put in the background.
+- What it did: it killed two checkers, and showed `stuck`, `checked: 0 of 2` and
+  `reason: it needed the terminal`. No warning was shown.
+
+**4. Freezing the watcher can get a healthy checker killed, even one that prints only its answers.**
+- Input: a.v is one statement with a string of 200 KB, watched with `--timeout 2s`. The checker takes
+  1 s to start, and then accepts anything. Send the watcher SIGTSTP at 0.5 s, and SIGCONT 3 s later.
+- Or, for the loss that the review below couldn't repeat: watch 1,000,000 of `Claim 1 = 1.` with
+  `--demo --timeout 200ms`, and send SIGSTOP, then SIGCONT 230 ms later, again and again.
+- Right answer: no restart, since neither checker hung.
+- What it did: it logged `lost the checker: it gave no answer in …` and began from the top. For the
+  second input that was 7 times in 804, and never in 708 with SIGTSTP in place of SIGSTOP.
+
+**5. `wait` gives up if the state folder is removed twice in quick succession.**
+- Input: `wait` is waiting on `Think 600000.` Run `rm -rf .uptohere`, and run it again as soon as the
+  status is back.
+- Right answer: it goes on waiting. NOTES.md says so if the same watcher puts the folder back, as it did.
+- What it did: it exited with 3 and `the watcher ended or was suspended before it answered`, 10 times
+  in 10. It also happened in a run with random gaps of 0.2 to 1.3 s, but never in 500 removals that were
+  further apart than that.
+
+### For the owner to decide
+README.md or NOTES.md allows each of these, or is silent. Each was seen, and could hurt.
+1. **Pausing the terminal can take away every mark, and unpausing doesn't bring them back.** Use the
+   checker of bug 3 with `--timeout 1s` and no `tostop`. Once it's `complete`, press Ctrl-S and add a
+   statement. The checker blocks on its warning and counts as hung, and so do the next two, on the first
+   statement. After Ctrl-Q the status stays `stuck` with `checked: 0 of 3`, until that first statement is
+   changed or the watcher is restarted. Rule 7 reads as if a paused terminal did no harm.
+2. **Quotes in comments can hide a false statement.** `(* "(*" *) Claim 1 = 2. (* "*)" *)` is `complete`
+   with `checked: 0 of 0`, and `wait` exits with 0. Where quotes count in comments, as in Rocq, that's a
+   claim between two comments. README.md shows only a comment that closes early, which is soon noticed.
+3. **`--state .` replaces a file of mine named `status`,** with no warning, unless it's watched. If
+   `status` is a link to a folder and `status/a.v` is watched, the link is removed.
+4. **`kill -9 $(pidof PROGRAM)` leaves the checker's own children running,** since `pidof` also finds the
+   helper process that clears them up. Killing only the watcher leaves nothing.
+
+### What else was tried
+All on the built program, and nothing more was found.
+- A real terminal and shell: Ctrl-Z, `bg`, `fg`, `kill %1`, Ctrl-\, a pipe to `tee`, and closing it. In
+  over 2,000 Ctrl-Zs, most under load, the status was always `stopped`. A SIGCONT within about 1 ms of
+  SIGTSTP is lost, and the watcher stays suspended until another.
+- Checkers that are wrapped in `sh`, `env` or `timeout`, close a stream, stop themselves, kill their
+  group, or are rebuilt or relinked. Their environment, their time to clean up, and odd JSON.
+- Paths with `/./`, `..` or bytes that aren't UTF-8, `wait` from another folder, and links that appear
+  late. A watched folder that's missing at the start only logs a needless `Limits: denied a read`.
+- Another user's files and unreadable ones, with the watcher's capabilities dropped. Failing writes and
+  no free descriptors, by lowering its limits. It recovered from each.
+- The rewind delay with Ctrl-Z, a missing file, and a rejected or stuck statement.
+- 300 waiters, 800 saves with a backup kept of each, and 5,000,000 lines from a checker. With 16,000
+  files, a `wait` doubles the time that the stand-in's checking takes, from 13 s to 27 s.
+
+Still not tried: a real proof checker, NFS and a disk that's really full.
+
 ## 2027-01-07, of 4179182
 Two bugs. Each has a whole proof checked again for nothing. Neither marks anything wrongly.
 
