@@ -1,9 +1,7 @@
 # Notes
 
 ## Open questions
-- Should a file that goes missing or unreadable, or a comment left open above other statements, start
-  the time for `--rewind-delay` again? The ticket speaks only of saves that remove statements. For now
-  they do, and so does mending them, since a rewind that's late costs less than one that's early.
+None.
 
 ## Rules that must always hold
 1. A statement is marked checked only if it, and everything before it, match what the checker
@@ -46,6 +44,8 @@
 - The time for `--rewind-delay` runs from when a save takes effect. Each file's statements are
   compared with those last read from it, even past a file that's missing or unfinished. So moving a
   statement to another file starts the time again, and a slow save or Ctrl-Z alone doesn't.
+- A file that goes missing or unreadable, or a comment left open above other statements, starts that
+  time again, and so does mending it.
 - When that time is up, a save that's under way is waited for until it takes effect. One that isn't
   over within a second holds up no rewind in an earlier file, and counts once it's over.
 - A check that goes on during the delay keeps its timeout. If it's accepted while its text is
