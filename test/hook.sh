@@ -51,3 +51,73 @@ start --demo a.v b.v
 refused "a.v isn't staged"
 git add a.v
 passes
+
+# However a proof is kept, it's refused while the commit wouldn't have it, and passes once it would.
+right='Claim 1 = 1.'
+wrong='Claim 1 = 2.'
+staged_wrong() { echo "$wrong" > "$1"; git add -- "$1"; echo "$right" > "$1"; }
+
+# kept NAME SETUP: s/a.v is right, and SETUP leaves the proof at NAME right but not staged.
+kept() {
+  new_project
+  mkdir s; echo "$right" > s/a.v
+  eval "name=$1; $2"
+  start --demo -- "$name"
+  refused "$name isn't staged"
+  git update-index -q --no-assume-unchanged s/a.v 2> /dev/null || true
+  git add -f -- . ':!.uptohere' ':!log'
+  passes
+}
+
+kept s/a.v 'staged_wrong s/a.v'
+kept proof.txt 'staged_wrong proof.txt'
+kept "'-* of 1 in é.v '" 'git add s; staged_wrong "$name"'
+kept ./s/../s/a.v :
+kept '$PWD/s/a.v' 'staged_wrong s/a.v'
+kept '$PWD.link/s/a.v' 'ln -s "$PWD" "$PWD.link"'
+kept s/a.v 'echo s > .gitignore'
+kept s/a.v 'git add --intent-to-add s/a.v'
+kept s/a.v 'staged_wrong s/a.v; git update-index --assume-unchanged s/a.v'
+kept a.v 'ln -s s/a.v a.v; git add s'
+kept a.v 'ln -s s/a.v a.v; git add a.v; staged_wrong s/a.v'
+kept a.v 'echo "$wrong" > b.v; ln -s b.v a.v; git add .; ln -sf s/a.v a.v'
+kept t/a.v 'ln -s s t; git add s'
+
+# It's the commit that counts, whatever the index has, and only its watched files.
+new_project
+echo "$wrong" | tee a.v > unwatched.v
+git add .
+git commit -qm Start --no-verify
+echo "$right" > a.v
+start --demo a.v
+git add a.v
+refused "a.v isn't staged" unwatched.v
+git reset -q
+passes --all
+echo 'More.' >> unwatched.v
+passes
+
+# Whatever is saved or staged on either side of each verdict, what's committed is right.
+rm "$top/bin/uptohere"
+cat > "$top/bin/uptohere" <<'END'
+#!/bin/sh
+save() { echo "Claim 1 = $1." > a.v; }
+stage() { git update-index --cacheinfo "100644,$(echo "Claim 1 = $1." | git hash-object -w --stdin),a.v"; }
+eval "$BEFORE"
+"$PROGRAM" "$@" || exit
+eval "$AFTER"
+END
+chmod +x "$top/bin/uptohere"
+
+export BEFORE AFTER
+for staged in "$right" "$wrong"; do
+  for BEFORE in : 'save 1' 'save 2' 'save 1; stage 2'; do
+    for AFTER in : 'save 1' 'save 2' 'stage 2' 'save 2; stage 2'; do
+      echo "$staged" > a.v
+      git add a.v
+      if commit && [ "$(git show HEAD:a.v)" != "$right" ]; then
+        fail "a false proof was committed from '$staged', with '$BEFORE' and then '$AFTER'"
+      fi
+    done
+  done
+done
