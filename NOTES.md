@@ -1,7 +1,8 @@
 # Notes
 
 ## Open questions
-None.
+- Should the commit hook pass a watched file that the commit can't hold, such as a library outside the
+  repository? For now it refuses the commit, since the rest would be committed without that file.
 
 ## Rules that must always hold
 1. A statement is marked checked only if it, and everything before it, match what the checker
@@ -22,6 +23,7 @@ None.
 11. What `wait` keeps in the state folder doesn't pile up, and replaces no file of mine.
 12. No undo or cancel is sent sooner than `--rewind-delay` after the last save that changed a
     statement, and one that's still needed then is sent.
+13. README.md's hook passes a commit only if the watched files were checked as they're committed.
 
 ## Other rules
 - These stay as README.md gives them, by the owner's choice: the punctuation, with `...` and quotes in

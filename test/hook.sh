@@ -10,9 +10,12 @@ chmod +x hook
 ln -s "$PROGRAM" bin/uptohere
 export PATH="$top/bin:$PATH" GIT_CONFIG_GLOBAL=/dev/null GIT_CONFIG_NOSYSTEM=1
 
-# Leaves the last project, if there is one, for an empty one.
+watcher=
+watch() { start --demo "$@"; wait_for grep -qs '^checked' .uptohere/status; }
+stop() { if [ "$watcher" ]; then kill $watcher; wait $watcher || test $? = 143; watcher=; fi; }
+
 new_project() {
-  if [ "${watcher-}" ]; then kill $watcher; wait $watcher || true; fi
+  stop
   cd "$(mktemp -d "$top/project.XXXXXX")"
   git init -q
   git config user.name Author
@@ -28,14 +31,14 @@ passes() { commit "$@" || fail "a checked proof was refused"; }
 refused() {
   why=$1; shift
   if commit "$@"; then fail "it was committed, though $why"; fi
-  grep -qF "$why" "$top/said" || fail "it didn't say that $why"
+  grep -qF -- "$why" "$top/said" || fail "it didn't say that $why"
 }
 
 # A claim is mended while the hook waits.
 new_project
 echo 'Think 3000. Claim 1 = 2.' > a.v
 git add a.v
-start --demo a.v
+watch a.v
 (sleep 1; echo 'Think 3000. Claim 1 = 1.' > a.v) & editor=$!
 refused "a.v isn't staged"
 wait $editor
@@ -47,7 +50,7 @@ new_project
 echo 'Let a = 1.' > a.v
 echo 'Claim a = 1.' > b.v
 git add b.v
-start --demo a.v b.v
+watch a.v b.v
 refused "a.v isn't staged"
 git add a.v
 passes
@@ -62,7 +65,7 @@ kept() {
   new_project
   mkdir s; echo "$right" > s/a.v
   eval "name=$1; $2"
-  start --demo -- "$name"
+  watch -- "$name"
   refused "$name isn't staged"
   git update-index -q --no-assume-unchanged s/a.v 2> /dev/null || true
   git add -f -- . ':!.uptohere' ':!log'
@@ -89,13 +92,25 @@ echo "$wrong" | tee a.v > unwatched.v
 git add .
 git commit -qm Start --no-verify
 echo "$right" > a.v
-start --demo a.v
+watch a.v
 git add a.v
 refused "a.v isn't staged" unwatched.v
 git reset -q
 passes --all
 echo 'More.' >> unwatched.v
 passes
+
+# A file that the commit can't hold gets it refused, and so does having no watcher.
+new_project
+echo "$right" > ../outside.v
+ln -s ../outside.v a.v
+git add a.v
+for name in ../outside.v "$top/outside.v" a.v; do
+  watch "$name"
+  refused "$name isn't staged"
+  stop
+done
+refused "the proof isn't checked"
 
 # Whatever is saved or staged on either side of each verdict, what's committed is right.
 rm "$top/bin/uptohere"
@@ -109,7 +124,12 @@ eval "$AFTER"
 END
 chmod +x "$top/bin/uptohere"
 
-export BEFORE AFTER
+new_project
+watch a.v
+export BEFORE=: AFTER=:
+echo "$right" > a.v
+git add a.v
+passes
 for staged in "$right" "$wrong"; do
   for BEFORE in : 'save 1' 'save 2' 'save 1; stage 2'; do
     for AFTER in : 'save 1' 'save 2' 'stage 2' 'save 2; stage 2'; do
