@@ -5,7 +5,7 @@ set -eu
 . "$(dirname "$0")/helpers.sh"
 
 top=$PWD
-fail() { echo "$1"; cat .uptohere/status log; exit 1; }
+fail() { echo "${scene-}$1"; cat .uptohere/status log; exit 1; }
 never_logged() { if grep -q "$1" log; then fail "the log says $1"; fi; }
 stop() { kill $watcher; wait $watcher || test $? = 143; }
 
@@ -15,15 +15,6 @@ gives() {
   code=0
   "$PROGRAM" wait "$@" > out 2>> log 3>&- || code=$?
   test $code = "$expected" || fail "wait $*: $code, not $expected"
-}
-
-# Enters a new folder p, where s/a.v and b.v are a true proof.
-new_project() {
-  cd "$(mktemp -d "$top/case.XXXXXX")"
-  mkdir -p p/s
-  cd p
-  echo 'Claim 1 = 1. Claim 2 = 2.' > s/a.v
-  echo 'Claim 3 = 3.' > b.v
 }
 
 # saves_slowly FILE: puts a new file there twice, and expects neither to be read half written.
@@ -42,18 +33,61 @@ saves_slowly() {
   gives 1
 }
 
-new_project
-ln -s s/a.v a.v
-start --demo a.v b.v
-wait_for shows 'state: complete'
-mv ../p ../q
-saves_slowly s/a.v
-never_logged Limits
-stop
+# Enters all/p in a new folder. The first file's text is at each of the places that a link may lead to.
+new_project() {
+  base=$(mktemp -d "$top/case.XXXXXX")
+  cd "$base"
+  mkdir -p all/p/s all/p/t all/beside fixed deep/er
+  echo 'Claim 1 = 1. Claim 2 = 2.' | tee all/p/s/a.v all/beside/a.v > fixed/a.v
+  cd all/p
+  echo 'Claim 3 = 3.' > b.v
+}
 
+# watch_moved NAME FILE BEFORE AFTER: NAME leads to FILE, by links that are made before or after $move.
+watch_moved() {
+  scene="$3; $move; ${4-}: "
+  new_project
+  eval "$3"
+  start --demo "$1" b.v
+  wait_for grep -qsxE 'state: (complete|waiting)' .uptohere/status
+  (cd "$base"; eval "$move")
+  eval "${4-}"
+  gives 0
+  saves_slowly "$2"
+  gives 1 "$1"
+  never_logged Limits
+  stop
+}
+
+# However the folder is moved and the file is linked, a save goes as it does with neither.
+jobs=
+for move in : 'mv all/p all/q' 'mv all other' 'mv all deep/er' 'mv all/p all/q; ln -s q all/p' \
+    'cp -a all/p all/copy; mv all/p all/q; mv all/copy all/p'; do
+  (
+    watch_moved s/a.v s/a.v :
+    watch_moved a.v s/a.v 'ln -s s/a.v a.v'
+    watch_moved t/a.v s/a.v 'ln -s ../s/a.v t/a.v'
+    watch_moved a.v s/a.v 'ln -s s u; ln -s ../u/a.v t/a.v; ln -s t/a.v a.v'
+    watch_moved a.v ../beside/a.v 'ln -s ../beside/a.v a.v'
+    watch_moved a.v t/fixed/a.v 'ln -s "$base/fixed" t; ln -s "$base/fixed/a.v" a.v'
+    watch_moved a.v s/a.v 'ln -s ../beside/a.v a.v' 'ln -sf s/a.v a.v'
+    watch_moved a.v s/a.v : 'ln -s "$(pwd -P)/s/a.v" a.v'
+  ) & jobs="$jobs $!"
+done
+failures=0
+for job in $jobs; do wait "$job" || failures=$((failures + 1)); done
+test $failures = 0
+
+# However a file comes to have no folder, the log says only that it's missing.
 new_project
-start --demo nofolder/a.v
-wait_for shows 'state: waiting'
-shows 'reason: no such file or folder'
-never_logged Limits
-stop
+ln -s gone dangling; ln -s s linked
+for name in nofolder/a.v nofolder/status no/folder/ s/no/a.v ../no/a.v "$PWD/no/a.v" no/../a.v \
+    dangling/a.v linked/no/a.v b.v/no/a.v; do
+  start --demo "$name"
+  gives 1 "$name"
+  grep -qx 'reason: no such file or folder' out
+  until rm -r .uptohere; do :; done
+  wait_for shows 'state: waiting'
+  never_logged Limits
+  stop
+done
