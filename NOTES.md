@@ -3,6 +3,11 @@
 ## Open questions
 - Should the commit hook pass a watched file that the commit can't hold, such as a library outside the
   repository? For now it refuses the commit, since the rest would be committed without that file.
+- Should package.stet let the watcher read anything? For now it lists only what the command line names.
+  That's why a file that's reached by `..` goes missing when a folder above it is renamed. It's also
+  why two odd paths still log `Limits: denied a read`, though both are watched as they should be: a
+  relative link that goes on into the renamed folder by its new name, and a path that's spelled like
+  the status's but leads through a link and `..` to a missing folder.
 
 ## Rules that must always hold
 1. A statement is marked checked only if it, and everything before it, match what the checker

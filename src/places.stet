@@ -1,4 +1,4 @@
-// Tells whether two paths name one file, which needn't exist yet.
+// Tells where a path leads, and whether two paths name one file, which needn't exist yet.
 import file_details
 import io
 import json { Json }
@@ -7,6 +7,11 @@ import system
 // A link that leads to nothing isn't followed.
 pub fn are_same(first: Path, second: Path) -> Bool {
   if io.is_same_file(first, second) { return true }
+
+  // `is_within` would ask about a missing folder, which the limits don't list.
+  has_folders = real_parent(first) is not none and real_parent(second) is not none
+  if not has_folders and absolute(first) != absolute(second) { return false }
+
   is_inside = io.is_within(first, second) catch io.Error { reason: :invalid, .. } {
     // The system can't follow `..` out of a folder that's yet to be made.
     return as_written(first.display()) == as_written(second.display())
@@ -40,10 +45,8 @@ pub data Place is Json {
 pub data Identity { device: Int, inode: Int }
 
 pub fn Place.of(path: Path) -> Place {
-  (some(folder), some(name)) = (real_parent(path), path.name()) else {
-    // The limits hide the working folder, except as the parent of a name that they list.
-    return Place { paths: [joined(real_parent(".uptohere") else ".", path.display())] }
-  }
+  (some(folder), some(name)) = (real_parent(path), path.name())
+    else return Place { paths: [absolute(path)] }
 
   own = joined(folder, system.decode_file_name(name.bytes))
   {
@@ -60,6 +63,24 @@ pub fn Place.of(path: Path) -> Place {
 fn real_parent(path: Path) -> Text? {
   :ok(parent) = FileInfo.open_parent(path, :read) else return none
   if FileInfo.real_path_of(parent) is :ok(text) { text } else { none }
+}
+
+// The limits hide the working folder, except as the parent of a name that they list.
+fn working_folder() -> Text? { real_parent(".uptohere") }
+
+fn absolute(path: Path) -> Text { joined(working_folder() else ".", path.display()) }
+
+// The paths of a link's file, with the one that the limits should allow first.
+//
+// They know the working folder by the path that it had at the start. Once that's renamed, they
+// allow a file in it only by a relative path, or only by an absolute one if a link on the way is
+// absolute. They show no link but the first.
+pub fn paths_behind(link: Path) -> List<Text> {
+  real = io.real_path(link)
+  folder = working_folder() else return [real]
+  relative = real.strip_prefix("{folder}/") else return [real]
+  is_absolute = link.display().starts_with("/") or file_details.link_target(link).starts_with("/")
+  if is_absolute { [real] } else { [relative, real] }
 }
 
 fn joined(folder: Str, path: Str) -> Text {

@@ -12,6 +12,7 @@ import system
 import tasks
 import unix
 import ./document { File }
+import ./places
 
 // A save is often several steps, such as a rename, a write and a chmod.
 const settle_time = 50ms
@@ -296,8 +297,11 @@ fn Source.read_if_saved(edit self, save: Save, now: MonotonicTime) -> File? {
 // Returns none if the system can't tell. It never can of a link, so this asks about the link's
 // file.
 fn has_writer(path: Path) -> Bool? {
-  io.is_open_for_writing(path) else {
-    // The path that results leads where the user's does, and nothing is read by it.
-    return io.is_open_for_writing(system.any_path(io.real_path(path))) catch _ { none }
+  if io.is_open_for_writing(path) is some(is_open) { return is_open }
+  for target in (places.paths_behind(path) catch _ { [] }) {
+    // This path leads where the user's does, and nothing is read by it.
+    return io.is_open_for_writing(system.any_path(target)) catch _ { continue }
   }
+
+  none
 }

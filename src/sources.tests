@@ -74,10 +74,7 @@ test "a file that's never closed is read once it has been quiet for 10 s" {
   writer.close()
 }
 
-// A look asks twice, by the file's name and by its real path.
-fn hide_writers_once() {
-  for _ in 0..2 { FileInfo.has_writer_in.answer_next(:unknown) }
-}
+fn hide_writers_once() { FileInfo.has_writer_in.answer_next(:unknown) }
 
 test "if the system can't tell who has a file open, the events do" {
   io.save("a.v", "old.")

@@ -5,7 +5,7 @@ set -eu
 . "$(dirname "$0")/helpers.sh"
 
 top=$PWD
-fail() { echo "${scene-}$1"; cat .uptohere/status log; exit 1; }
+fail() { echo "$scene$1"; cat .uptohere/status log; exit 1; }
 never_logged() { if grep -q "$1" log; then fail "the log says $1"; fi; }
 stop() { kill $watcher; wait $watcher || test $? = 143; }
 
@@ -43,18 +43,32 @@ new_project() {
   echo 'Claim 3 = 3.' > b.v
 }
 
-# watch_moved NAME FILE BEFORE AFTER: NAME leads to FILE, by links that are made before or after $move.
-watch_moved() {
-  scene="$3; $move; ${4-}: "
+# start_moved NAME BEFORE AFTER: watches NAME, with links that are made before or after $move.
+start_moved() {
+  scene="$2; $move; $3: "
   new_project
-  eval "$3"
+  eval "$2"
   start --demo "$1" b.v
   wait_for grep -qsxE 'state: (complete|waiting)' .uptohere/status
   (cd "$base"; eval "$move")
-  eval "${4-}"
+  eval "$3"
+}
+
+# watch_moved NAME FILE BEFORE AFTER: does that, and saves FILE, which NAME leads to.
+watch_moved() {
+  start_moved "$1" "$3" "${4-}"
   gives 0
   saves_slowly "$2"
   gives 1 "$1"
+  never_logged Limits
+  stop
+}
+
+# The runtime looks for what's above the working folder where that was at the start.
+is_missing_once_moved() {
+  start_moved a.v "$1" :
+  gives 1
+  grep -qx 'reason: no such file or folder' out
   never_logged Limits
   stop
 }
@@ -68,17 +82,29 @@ for move in : 'mv all/p all/q' 'mv all other' 'mv all deep/er' 'mv all/p all/q; 
     watch_moved a.v s/a.v 'ln -s s/a.v a.v'
     watch_moved t/a.v s/a.v 'ln -s ../s/a.v t/a.v'
     watch_moved a.v s/a.v 'ln -s s u; ln -s ../u/a.v t/a.v; ln -s t/a.v a.v'
-    watch_moved a.v ../beside/a.v 'ln -s ../beside/a.v a.v'
+    watch_moved a.v t/fixed/a.v 'ln -s "$base/fixed" t; ln -s t/fixed/a.v a.v'
     watch_moved a.v t/fixed/a.v 'ln -s "$base/fixed" t; ln -s "$base/fixed/a.v" a.v'
     watch_moved a.v s/a.v 'ln -s ../beside/a.v a.v' 'ln -sf s/a.v a.v'
     watch_moved a.v s/a.v : 'ln -s "$(pwd -P)/s/a.v" a.v'
+    case $move in
+      'mv all '*) is_missing_once_moved 'ln -s ../beside/a.v a.v' ;;
+      *) watch_moved a.v ../beside/a.v 'ln -s ../beside/a.v a.v' ;;
+    esac
   ) & jobs="$jobs $!"
 done
 failures=0
 for job in $jobs; do wait "$job" || failures=$((failures + 1)); done
 test $failures = 0
 
+# A second link that's absolute can't be seen, so the log has the line, but the save still goes right.
+move='mv all/p all/q'
+start_moved a.v : 'ln -s "$(pwd -P)/s/a.v" t/a.v; ln -s t/a.v a.v'
+gives 0
+saves_slowly s/a.v
+stop
+
 # However a file comes to have no folder, the log says only that it's missing.
+scene=
 new_project
 ln -s gone dangling; ln -s s linked
 for name in nofolder/a.v nofolder/status no/folder/ s/no/a.v ../no/a.v "$PWD/no/a.v" no/../a.v \
