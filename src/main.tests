@@ -1529,3 +1529,30 @@ test "no undo or cancel comes within the delay of a change, and those that are n
     },
   )
 }
+
+test "deleting the statement that's being checked cancels it, and keeps the rest" with scenarios {
+  text = each("Let a = 1. Think 2000.", "Let a = 1. Think 2000. (* Think 60000. *)")
+  with_files("Let a = 1. Think 2000. Think 60000.", "", () => {
+    _ = start_command("watch --demo --timeout 4s a.v")
+    _ = tasks.sleep(3s)
+    write_file("a.v", text)
+    expect_after(5s, ["state: complete", "checked: 2 of 2"])
+    expect not status_text().contains("restarts")
+    write_file("a.v", "{text} Claim a = 1.")
+    expect_status(200ms, ["state: complete", "checked: 3 of 3"])
+  })
+}
+
+test "a check goes on through a deletion that's taken back in time, or an unclosed comment"
+    with scenarios {
+  (delay, slip) = each(("2s", "Let a = 1."), ("0s", "Let a = 1. (* Think 4000."))
+  with_files("Let a = 1. Think 4000.", "", () => {
+    _ = start_delayed(delay)
+    _ = tasks.sleep(1s)
+    write_file("a.v", slip)
+    _ = tasks.sleep(1s)
+    write_file("a.v", "Let a = 1. Think 4000.")
+    expect_after(1900ms, ["state: checking"])
+    expect_status(500ms, ["state: complete", "checked: 2 of 2"])
+  })
+}
