@@ -1455,21 +1455,44 @@ test "a slow save of a later file holds up a rewind for a second at most" with s
 }
 
 // A checker that finishes only `one.`, and works on anything else until it's canceled. It adds the
-// time of each undo and cancel to the file `rewinds`.
+// time of each undo and cancel to the file `rewinds`, and keeps its open check in `working_on`.
 fn timing_checker() {
   var lines = streams.LineReader.new(system.no_limit)
   while lines.next(() => io.read_stdin_chunk()) {
     message = protocol.parse_message(lines.line()) else panic("it's sent only requests")
     if message is not :check(_) { io.append_lines("rewinds", "{Clock.now().ms()}\n") }
     answer = match message {
-      :check(check) if check.text != "one." => continue
+      :check(check) if check.text != "one." => {
+        io.save("working_on", "{check.text} {check.id}")
+        continue
+      }
       :check(check) => Answer { id: check.id, verdict: :ok }
       :undo(undo) => Answer { id: undo.id, verdict: :ok }
       :cancel(cancel) => Answer { id: cancel.id, verdict: :canceled }
     }
 
+    io.remove("working_on")
     io.write_stdout(protocol.answer_line(answer))
   }
+}
+
+// Starts that checker, and waits until it's working on the second of two statements.
+fn with_timing_checker(options: Str, scene: fn()) {
+  files: [(Str, [u8])] = [("a.v", "one."), ("b.v", "two.")]
+  scenarios.run(
+    main,
+    autostart: false,
+    files: files,
+    other_programs: _ => {
+      timing_checker() catch _ { return 1 }
+      0
+    },
+    () => {
+      _ = start_command("watch --checker timer {options} a.v b.v")
+      expect_after(300ms, ["checked: 1 of 2"])
+      scene()
+    },
+  )
 }
 
 // The pauses are on each side of a delay of 500 ms, and of the 50 ms that a save takes to settle.
@@ -1488,46 +1511,34 @@ test "no undo or cancel comes within the delay of a change, and those that are n
   typing: Typing,
 ) with scenarios {
   set_time_limit(120s)
-  files: [(Str, [u8])] = [("a.v", "one."), ("b.v", "two.")]
-  scenarios.run(
-    main,
-    autostart: false,
-    files: files,
-    other_programs: _ => {
-      timing_checker() catch _ { return 1 }
-      0
-    },
-    () => {
-      _ = start_command("watch --checker timer --rewind-delay 500ms a.v b.v")
-      expect_after(300ms, ["checked: 1 of 2"])
-      var first: List<Step> = [:one], second: List<Step> = [:two], changes = List<Int>()
-      for count, typed in typing {
-        edit steps = if typed.is_first { first } else { second }
-        if typed.steps is some(new) and new != steps {
-          steps = new
-          changes.push(Clock.now().ms())
-        }
-
-        write_file(
-          if typed.is_first { "a.v" } else { "b.v" },
-          "{Version { steps }.source()} (* {count} *)",
-        )
-        _ = tasks.sleep(typed.pause.time)
+  with_timing_checker("--rewind-delay 500ms", () => {
+    var first: List<Step> = [:one], second: List<Step> = [:two], changes = List<Int>()
+    for count, typed in typing {
+      edit steps = if typed.is_first { first } else { second }
+      if typed.steps is some(new) and new != steps {
+        steps = new
+        changes.push(Clock.now().ms())
       }
 
-      // Only an undo or a cancel can clear the way for these marks.
-      all = first + second
-      expect_after(700ms, [
-        "checked: {all.find_where(step => step != :one) else all.size} of {all.size}",
-      ])
-      for line in lines_in("rewinds") {
-        sent = line.to_int() else panic("it's a time")
+      write_file(
+        if typed.is_first { "a.v" } else { "b.v" },
+        "{Version { steps }.source()} (* {count} *)",
+      )
+      _ = tasks.sleep(typed.pause.time)
+    }
 
-        // One that was sent just before a save takes a few milliseconds to reach the checker.
-        expect not changes.any(changed => changed + 10 <= sent < changed + 500)
-      }
-    },
-  )
+    // Only an undo or a cancel can clear the way for these marks.
+    all = first + second
+    expect_after(700ms, [
+      "checked: {all.find_where(step => step != :one) else all.size} of {all.size}",
+    ])
+    for line in lines_in("rewinds") {
+      sent = line.to_int() else panic("it's a time")
+
+      // One that was sent just before a save takes a few milliseconds to reach the checker.
+      expect not changes.any(changed => changed + 10 <= sent < changed + 500)
+    }
+  })
 }
 
 test "deleting the statement that's being checked cancels it, and keeps the rest" with scenarios {
@@ -1554,5 +1565,52 @@ test "a check goes on through a deletion that's taken back in time, or an unclos
     write_file("a.v", "Let a = 1. Think 4000.")
     expect_after(1900ms, ["state: checking"])
     expect_status(500ms, ["state: complete", "checked: 2 of 2"])
+  })
+}
+
+// A file with no version is missing.
+data Rewrite { is_first: Bool, version: Version? }
+type Rewrites = List<Rewrite> where it.size <= 6
+
+// The statements up to the first file that's missing or unfinished, and whether there's no such
+// file.
+fn known_steps(files: [Version?]) -> (List<Step>, Bool) {
+  var steps = List<Step>()
+  for file in files {
+    version = file else return (steps, false)
+    steps += version.steps
+    if version.is_unfinished { return (steps, false) }
+  }
+
+  (steps, true)
+}
+
+test "the checker works on nothing that's gone, and gives up nothing that may still be there" (
+  rewrites: Rewrites,
+) with scenarios {
+  set_time_limit(120s)
+  with_timing_checker("--timeout 1h", () => {
+    var files: List<Version?> = [Version { steps: [:one] }, Version { steps: [:two] }]
+
+    // The statement that the checker should be working on, after all those before it.
+    var work: List<Step> = [:one, :two]
+    for Rewrite { is_first, version } in rewrites {
+      (earlier_work, earlier_check) = (copy work, read_file("working_on"))
+      path = if is_first { "a.v" } else { "b.v" }
+      files[if is_first { 0 } else { 1 }] = version
+      if version is some(new) { write_file(path, new.source()) } else { remove_tree("./{path}") }
+      _ = tasks.sleep(700ms)
+
+      (steps, is_whole) = known_steps(files)
+      if steps.find_where(step => step != :one) is some(at) {
+        work = steps[..at + 1]
+      } else if is_whole or steps.size >= work.size {
+        work = []
+      }
+
+      check = read_file("working_on")
+      expect check?.cut(' ').0 == work.last()?.text
+      expect (check == earlier_check) == (work == earlier_work)
+    }
   })
 }
