@@ -29,6 +29,7 @@
 12. No undo or cancel is sent sooner than `--rewind-delay` after the last save that changed a
     statement, and one that's still needed then is sent.
 13. README.md's hook passes a commit only if the watched files were checked as they're committed.
+14. Deleting the statement that's being checked costs no more than replacing it.
 
 ## Other rules
 - These stay as README.md gives them, by the owner's choice: the punctuation, with `...` and quotes in
@@ -46,8 +47,10 @@
 - Saves are together if each begins within 50 ms of another's last write. They take effect as one
   when the last is over. After a second, those that are over take effect anyway, and the other files
   are shown as being written.
-- Nothing is undone or canceled until there's a different statement to check. So a missing file or
-  an unclosed comment takes the marks away, and mending it brings them back with no checking.
+- Nothing is undone until there's a different statement to check. Nor is a check canceled until then,
+  unless its statement is gone and no file is missing, unreadable, unfinished or being written. So a
+  missing file or an unclosed comment takes the marks away, and mending it brings them back with no
+  checking. So does putting back accepted statements that were removed from the end.
 - The time for `--rewind-delay` runs from when a save takes effect. Each file's statements are
   compared with those last read from it, even past a file that's missing or unfinished. So moving a
   statement to another file starts the time again, and a slow save or Ctrl-Z alone doesn't.

@@ -92,6 +92,9 @@ pub fn texts(files: [File]) -> List<Text> {
   all
 }
 
+// Whether `texts` is the whole proof.
+pub fn is_whole(files: [File]) -> Bool { files.all(file => file.blocker is none) }
+
 // Nothing past a missing or unfinished file is checked, and nothing before one is left out.
 pub proof fn checking_stops_at_a_blocker(files: [File]) {
   claim every at, file in files {

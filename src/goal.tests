@@ -3,7 +3,7 @@ import ./session { Answer }
 // Gives up to `count` answers, which reject only `wrong.`
 fn session_after(files: [File], count: Int) -> Session {
   var session = Session.new()
-  session.load(document.texts(files))
+  session.load(document.texts(files), document.is_whole(files))
   for _ in 0..count {
     request = session.next_request() else break
     is_wrong = request.action == :check("wrong.")

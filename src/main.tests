@@ -1554,6 +1554,15 @@ test "deleting the statement that's being checked cancels it, and keeps the rest
   })
 }
 
+test "the cancel of a deleted statement waits for the delay" with scenarios {
+  with_timing_checker("--rewind-delay 2s", () => {
+    write_file("b.v", "")
+    expect_after(2s, ["state: complete"])
+    expect read_file("working_on") is not none
+    expect becomes_true(150ms, () => read_file("working_on") is none)
+  })
+}
+
 test "a check goes on through a deletion that's taken back in time, or an unclosed comment"
     with scenarios {
   (delay, slip) = each(("2s", "Let a = 1."), ("0s", "Let a = 1. (* Think 4000."))

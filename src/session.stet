@@ -25,6 +25,8 @@ pub data Pending { request: Request, is_canceled: Bool = false }
 pub type Session {
   // The statements of all the files, in order.
   pub readonly statements: List<Text> = [],
+  // Whether those are all that there are, since no file is missing, unreadable or unfinished.
+  pub readonly is_whole: Bool = false,
   // What the checker has accepted, each on top of those before it.
   pub readonly accepted: List<Text> = [],
   // How many of those the running checker holds. It's less than all of them after a restart.
@@ -52,21 +54,27 @@ pub type Session {
   }
 
 pub fn Session.new() -> Session {
-  claim result.statements.is_empty() and result.accepted.is_empty()
+  claim result.statements.is_empty() and result.accepted.is_empty() and not result.is_whole
   claim result.obstacle is none and result.suspects.is_empty()
 
   Session {}
 }
 
 // Takes the statements of the files as they are now.
-pub fn Session.load(edit self, take statements: List<Text>) {
-  claim identical(self, Session { ..old self, statements: old statements, checked: @checked })
+pub fn Session.load(edit self, take statements: List<Text>, is_whole: Bool) {
+  claim identical(self, Session {
+    ..old self,
+    statements: old statements,
+    is_whole,
+    checked: @checked,
+  })
 
-  // A save that changes no statement changes nothing at all.
-  claim if old statements == old @statements { identical(self, old self) }
+  // A save that changes no statement changes nothing but whether the proof is whole.
+  claim if old statements == old @statements { identical(self, Session { ..old self, is_whole }) }
 
   @checked = common_prefix(statements, @accepted)
   @statements = statements
+  @is_whole = is_whole
 }
 
 fn common_prefix(a: [Text], b: [Text]) -> Size {
@@ -123,7 +131,7 @@ fn Session.needs_undo(self) -> Bool { @pending is none and @held > @checked and 
 fn Session.needs_cancel(self) -> Bool {
   open = @pending else return false
   :check(text) = open.request.action else return false
-  not open.is_canceled and not @is_next(text) and @checked < @statements.size
+  not open.is_canceled and not @is_next(text) and (@is_whole or @checked < @statements.size)
 }
 
 // Returns the request to send now. Nothing is undone until there's a different statement to put in
@@ -183,9 +191,10 @@ pub spec fn Session.wanted_check(self) -> Text? {
   if open.is_canceled { none } else { text }
 }
 
-// Whether the two have different statements at some place. One that only stops short doesn't.
-pub spec fn conflict(a: [Text], b: [Text]) -> Bool {
-  not a.is_prefix_of(b) and not b.is_prefix_of(a)
+// Whether the proof is known not to begin with these statements. If a missing or unfinished file
+// cuts it short, the rest of them may still be there.
+pub spec fn Session.rules_out(self, stack: [Text]) -> Bool {
+  not stack.is_prefix_of(@statements) and (@is_whole or not @statements.is_prefix_of(stack))
 }
 
 // Returns the id of a check that an edit has made pointless, once.
@@ -193,8 +202,8 @@ pub fn Session.next_cancel(edit self) -> Int? {
   claim identical(self, Session { ..old self, pending: @pending })
   claim @pending?.request == old @pending?.request
 
-  // A check is canceled just when its statement, or one before it, has been replaced.
-  claim if (old self).wanted_check() is some(text) and conflict(@stack_with(text), @statements) {
+  // A check is canceled just when its statement, or one before it, has been replaced or deleted.
+  claim if (old self).wanted_check() is some(text) and @rules_out(@stack_with(text)) {
     result == @pending?.request.id and @pending?.is_canceled == true
   } else {
     result is none and @pending == old @pending

@@ -1,6 +1,9 @@
+// Takes a proof with nothing missing or unfinished.
+fn Session.save(edit self, statements: List<Text>) { @load(statements, is_whole: true) }
+
 fn loaded(statements: List<Text>) -> Session {
   var session = Session.new()
-  session.load(statements)
+  session.save(statements)
   session
 }
 
@@ -24,7 +27,7 @@ fn Session.agree(edit self) -> List<Action> {
 test "an edit rewinds to the first statement that changed" {
   var session = loaded(["a", "b", "c"])
   expect session.agree() == [:check("a"), :check("b"), :check("c")]
-  session.load(["a", "x", "c"])
+  session.save(["a", "x", "c"])
   expect session.checked == 1
   expect session.agree() == [:undo(1), :check("x"), :check("c")] and session.checked == 3
 }
@@ -32,16 +35,16 @@ test "an edit rewinds to the first statement that changed" {
 test "statements that vanish and come back aren't checked again" {
   var session = loaded(["a", "b"])
   _ = session.agree()
-  session.load([])
+  session.save([])
   expect session.checked == 0 and session.agree().is_empty()
-  session.load(["a", "b"])
+  session.save(["a", "b"])
   expect session.checked == 2 and session.agree().is_empty()
 }
 
 test "a late acceptance marks nothing, and is undone" {
   var session = loaded(["a"])
   _ = session.send()
-  session.load(["b"])
+  session.save(["b"])
   expect session.next_cancel() == 1 and session.next_cancel() is none and session.send() is none
   expect session.reply(:ok) == :stale and session.checked == 0
   expect session.agree() == [:undo(0), :check("b")]
@@ -50,7 +53,7 @@ test "a late acceptance marks nothing, and is undone" {
 test "a late rejection blames nothing" {
   var session = loaded(["a"])
   _ = session.send()
-  session.load(["b"])
+  session.save(["b"])
   expect session.reply(:rejected("no")) == :stale and session.trouble() is none
   expect session.agree() == [:check("b")]
 }
@@ -58,27 +61,43 @@ test "a late rejection blames nothing" {
 test "a check is canceled by an edit before it, and not by one after it" {
   var session = loaded(["a"])
   _ = session.agree()
-  session.load(["a", "b", "c"])
+  session.save(["a", "b", "c"])
   _ = session.send()
-  session.load(["a", "b", "x"])
+  session.save(["a", "b", "x"])
   expect session.next_cancel() is none
-  session.load(["x", "b", "c"])
+  session.save(["x", "b", "c"])
   expect session.next_cancel() == 2
 
-  session.load(["a", "b"])
+  session.save(["a", "b"])
   _ = session.reply(:canceled)
   expect session.agree() == [:check("b")]
+}
+
+test "deleting the end cancels a check there, and what was accepted still comes back" {
+  var session = loaded(["a", "b"])
+  _ = session.agree()
+  is_restoring = each(false, true)
+  if is_restoring { session.lose_checker("killed while idle") }
+  session.save(["a", "b", "c"])
+  _ = session.send()
+  session.load([], is_whole: false)
+  expect session.next_cancel() is none
+  session.save([])
+  expect session.next_cancel() == 3 and session.reply(:canceled) == :stale
+  expect session.agree().is_empty()
+  session.save(["a", "b"])
+  expect session.checked == 2 and session.agree().size == if is_restoring { 2 } else { 0 }
 }
 
 test "a rejected statement waits until it, or one before it, changes" {
   var session = loaded(["a"])
   _ = session.agree()
-  session.load(["a", "bad"])
+  session.save(["a", "bad"])
   _ = session.send()
   _ = session.reply(:rejected("no"))
-  session.load(["a", "bad", "c"])
+  session.save(["a", "bad", "c"])
   expect session.trouble() == :rejected("no") and session.send() is none
-  session.load(["x", "bad"])
+  session.save(["x", "bad"])
   expect session.trouble() is none
   expect session.agree() == [:undo(0), :check("x"), :check("bad")]
 }
@@ -89,22 +108,23 @@ test "an answer with the wrong id is ignored, and an impossible one is reported"
   expect session.receive(Answer { id: 7, verdict: :ok }) == :stale and session.checked == 0
   expect session.reply(:canceled) == :nonsense
   expect session.reply(:ok) == :taken and session.reply(:ok) == :stale
-  session.load(["b"])
+  session.save(["b"])
   expect session.send() == :undo(0) and session.reply(:rejected("can't")) == :nonsense
 }
 
 test "a check that was canceled is tried again if its text comes back" {
   var session = loaded(["a"])
   _ = session.send()
-  session.load(["b"])
+  session.save(["b"])
   _ = session.next_cancel()
-  session.load(["a"])
+  session.save(["a"])
   _ = session.reply(:rejected("interrupted"))
   expect session.agree() == [:check("a")]
 }
 
-test "a rewind is needed only to replace what the checker holds or is checking" {
-  (statements, is_needed) = each<(List<Text>, Bool)>(
+test "a rewind is needed only to replace what the checker holds or is checking, or to delete that" {
+  is_whole = each(false, true)
+  (statements, is_replaced) = each<(List<Text>, Bool)>(
     (["x", "b"], true),
     (["a", "x"], true),
     (["a", "b", "c"], false),
@@ -114,33 +134,33 @@ test "a rewind is needed only to replace what the checker holds or is checking" 
   _ = session.send()
   _ = session.reply(:ok)
   _ = session.send()
-  session.load(statements)
-  expect session.needs_rewind() == is_needed
+  session.load(statements, is_whole)
+  expect session.needs_rewind() == (is_replaced or (is_whole and statements == ["a"]))
   _ = session.reply(:ok)
-  expect session.needs_rewind() == is_needed
+  expect session.needs_rewind() == is_replaced
 
-  session.load(["a", "b"])
+  session.save(["a", "b"])
   expect not session.needs_rewind() and session.checked == 2
 }
 
 test "mending a rejected statement needs no rewind, and a slip before it forgets nothing" {
   var session = loaded(["a"])
   _ = session.agree()
-  session.load(["a", "bad"])
+  session.save(["a", "bad"])
   _ = session.send()
   _ = session.reply(:rejected("no"))
-  session.load(["x", "bad"])
+  session.save(["x", "bad"])
   expect session.needs_rewind()
-  session.load(["a", "bad"])
+  session.save(["a", "bad"])
   expect session.trouble() == :rejected("no")
-  session.load(["a", "good"])
+  session.save(["a", "good"])
   expect not session.needs_rewind()
 }
 
 fn lost_at_c() -> Session {
   var session = loaded(["a", "b"])
   _ = session.agree()
-  session.load(["a", "b", "c"])
+  session.save(["a", "b", "c"])
   _ = session.send()
   session.lose_checker("hung")
   session
@@ -158,13 +178,13 @@ test "a statement that loses two checkers is stuck, and the third stops before i
   session.lose_checker("hung again")
   expect session.trouble() == :stuck("hung again")
   expect session.agree() == [:check("a"), :check("b")]
-  session.load(["a", "b", "d"])
+  session.save(["a", "b", "d"])
   expect session.agree() == [:check("d")]
 }
 
 test "an edit during a restore replays only what still stands" {
   var session = lost_at_c()
-  session.load(["a", "x"])
+  session.save(["a", "x"])
   expect session.agree() == [:check("a"), :check("x")] and session.checked == 2
 }
 
@@ -196,11 +216,11 @@ test "two losses with a rejection between them aren't in a row" {
   var session = loaded(["a"])
   session.lose_on("a")
   for text in ["a", "b"] {
-    session.load([text])
+    session.save([text])
     expect session.send() == :check(text) and session.reply(:rejected("no")) == :taken
   }
 
-  session.load(["a"])
+  session.save(["a"])
   session.lose_on("a")
   expect session.trouble() is none
 }
@@ -208,9 +228,9 @@ test "two losses with a rejection between them aren't in a row" {
 test "a loss during a canceled check isn't one of its tries" {
   var session = loaded(["a"])
   _ = session.send()
-  session.load(["b"])
+  session.save(["b"])
   expect session.next_cancel() == 1
-  session.load(["a"])
+  session.save(["a"])
   session.lose_checker("it died of the cancel")
   session.lose_on("a")
   expect session.trouble() is none
@@ -220,9 +240,9 @@ test "a loss during a canceled check isn't one of its tries" {
 
 test "a statement gets both tries again once one before it has changed" {
   var session = lost_at_c()
-  session.load(["x", "b"])
+  session.save(["x", "b"])
   _ = session.agree()
-  session.load(["x", "b", "c"])
+  session.save(["x", "b", "c"])
   session.lose_on("c")
   expect session.trouble() is none
 }
@@ -234,7 +254,7 @@ table Word | text: Str {
   hang     | "hang"
 }
 
-type Event = save(List<Word>) | change(u8, Word) | answer | obey_cancel | crash
+type Event = save(List<Word>, is_whole: Bool) | change(u8, Word) | answer | obey_cancel | crash
 
 // A checker with a stack of its own, and a record of every stack that it has had.
 type Model { stack: List<Text> = [], history: Set<List<Text>> = Set(), inbox: Request? = none }
@@ -279,16 +299,16 @@ test "marks are only ever for stacks that a checker had, and it ends up at the f
   var session = Session.new(), checker = Model {}, crashes = 0
   for event in events {
     match event {
-      :save(words) => session.load(words.map(word => copy word.text))
+      :save(words, is_whole) => session.load(words.map(word => copy word.text), is_whole)
       :change(place, word) => {
-        var statements = session.statements
+        var statements = copy session.statements
         if place < statements.size {
           statements[place] = word.text
         } else {
           statements.push(word.text)
         }
 
-        session.load(statements)
+        session.save(statements)
       }
       :answer => checker.answer(edit session)
       :obey_cancel => if session.next_cancel() is some(id) {

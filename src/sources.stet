@@ -57,7 +57,10 @@ pub type Sources {
 }
 
 pub fn Sources.open(names: [cli.File]) -> Sources {
-  claim every file in result.files { file.statements.is_empty() and file.is_being_written }
+  claim result.files.size == names.size
+  claim every file in result.files {
+    file.statements.is_empty() and file.is_being_written and file.blocker is not none
+  }
 
   watcher: unix.Watcher? = match Watch.open() {
     :ok(opened) => opened

@@ -2,7 +2,7 @@ import ./session { Answer, Verdict }
 
 fn after(files: [File], verdicts: [Verdict]) -> Session {
   var session = Session.new()
-  session.load(document.texts(files))
+  session.load(document.texts(files), document.is_whole(files))
   for verdict in verdicts {
     request = session.next_request() else panic("there's a statement to check")
     _ = session.receive(Answer { id: request.id, verdict })

@@ -42,11 +42,15 @@ type Watcher {
 }
   // The session's marks are on the files as they were last read, and never on an earlier version.
   claim @session.statements == document.checkable(@sources.files)
+  // It takes the proof to end there just when no file is missing, unreadable or unfinished.
+  claim @session.is_whole == every file in @sources.files { file.blocker is none }
   // No change to a statement takes effect without the delay's knowing of it.
   claim @delay.is_off() or @delay.has_seen(@sources.files)
 
 // Runs until the task is canceled, or the checker can't be started.
 pub fn run(options: Options, take status_file: StatusFile) {
+  require not options.files.is_empty()
+
   // The checker is asked only what the session chose, and the session gets only its real answers.
   claim before Checker.send(_, request) {
     last Session.next_request returned some(next) and next == request
@@ -124,7 +128,7 @@ fn Watcher.work_between_suspensions(edit self, files: [cli.File]) {
 
     // What was read may be hours old, so nothing is marked until it has been read again.
     @sources = Sources.open(files)
-    @session.load(document.texts(@sources.files))
+    @session.load(document.texts(@sources.files), document.is_whole(@sources.files))
   }
 }
 
@@ -152,7 +156,7 @@ fn Watcher.load_saves(edit self) {
   claim before RewindDelay.note(_, _, now) { last Clock.monotonic returned time and time == now }
 
   if not @sources.refresh() { return }
-  @session.load(document.texts(@sources.files))
+  @session.load(document.texts(@sources.files), document.is_whole(@sources.files))
   @delay.note(@sources.files, Clock.monotonic())
   @show_status()
 }
