@@ -20,3 +20,14 @@ wait_for() {
 
 shows() { grep -qsxF "$1" .uptohere/status; }
 rewinds() { grep -c '^rewinding' log || true; }
+
+# To run cases side by side, follow each with `& started`, and the last with `all_pass`.
+cases=
+started() { cases="$cases $!"; }
+
+all_pass() {
+  failures=0
+  for pid in $cases; do wait "$pid" || failures=$((failures + 1)); done
+  cases=
+  test $failures = 0
+}

@@ -74,7 +74,6 @@ is_missing_once_moved() {
 }
 
 # However the folder is moved and the file is linked, a save goes as it does with neither.
-jobs=
 for move in : 'mv all/p all/q' 'mv all other' 'mv all deep/er' 'mv all/p all/q; ln -s q all/p' \
     'cp -a all/p all/copy; mv all/p all/q; mv all/copy all/p'; do
   (
@@ -90,11 +89,9 @@ for move in : 'mv all/p all/q' 'mv all other' 'mv all deep/er' 'mv all/p all/q; 
       'mv all '*) is_missing_once_moved 'ln -s ../beside/a.v a.v' ;;
       *) watch_moved a.v ../beside/a.v 'ln -s ../beside/a.v a.v' ;;
     esac
-  ) & jobs="$jobs $!"
+  ) & started
 done
-failures=0
-for job in $jobs; do wait "$job" || failures=$((failures + 1)); done
-test $failures = 0
+all_pass
 
 # A second link that's absolute can't be seen, so the log has the line, but the save still goes right.
 move='mv all/p all/q'
