@@ -1623,3 +1623,43 @@ test "the checker works on nothing that's gone, and gives up nothing that may st
     }
   })
 }
+
+// A freeze, as of a container, ends with no signal.
+table Halt   | time: Duration {
+  blink      | 30ms
+  short_stop | 400ms
+  long_stop  | 5s
+  freeze     | 5s
+}
+
+data Stretch { running_ms: RunningMs, halt: Halt }
+type RunningMs = Int where 1 <= it <= 350
+type Stretches = List<Stretch> where it.size <= 4
+
+test "however the watcher is paused, a checker keeps the time it had left, and gets little more" (
+  stretches: Stretches,
+) with scenarios {
+  set_time_limit(120s)
+  with_files("one.", "", () => {
+    Exec.register("prover", Script { steps: [:sleep(1h)] })
+    process = start_command("watch --checker prover --timeout 2s a.v")
+    expect_after(100ms, ["state: checking"])
+    var time_left = 1900ms
+    for Stretch { running_ms, halt } in stretches {
+      _ = tasks.sleep(Duration.from_ms(running_ms))
+      time_left -= Duration.from_ms(running_ms)
+      if halt is :freeze { main_host().pause(halt.time) } else { process.signal(:stop) }
+      _ = tasks.sleep(halt.time)
+      if halt is not :freeze { process.signal(:cont) }
+    }
+
+    // A freeze can't be told from the watcher's own slow work, so it may cost 100 ms.
+    cost = 100ms * stretches.count(stretch => stretch.halt is :freeze)
+    _ = tasks.sleep(time_left - cost - 10ms)
+    expect Exec.signals.is_empty()
+
+    // It can't tell to within 100 ms when a pause began, and takes up to 50 ms to start.
+    _ = tasks.sleep(cost + min(100ms * stretches.size, 2s - time_left) + 60ms)
+    expect Exec.signals.has(:term)
+  })
+}
