@@ -30,6 +30,8 @@
     statement, and one that's still needed then is sent.
 13. README.md's hook passes a commit only if the watched files were checked as they're committed.
 14. Deleting the statement that's being checked costs no more than replacing it.
+15. Pausing the watcher never gets a healthy checker killed. Once it's resumed, the checker has at
+    least the time that it had left, and at most one whole `--timeout`.
 
 ## Other rules
 - These stay as README.md gives them, by the owner's choice: the punctuation, with `...` and quotes in
@@ -70,6 +72,8 @@
 - A checker starts when there's first something to check, and a second after the last one has gone.
   Its time to start counts toward its first statement. It's stopped by SIGTERM, and SIGKILL a second
   later, along with all that it started.
+- A pause that ends with SIGCONT gives the checker up to 100 ms more than it had left. Any other time
+  that the watcher is held up for over a second, as in a frozen container, counts as 100 ms.
 - A line from the checker of over 64 MiB gets it restarted.
 - A cancel doesn't start the count of 100 logged lines again, and nor does an answer.
 - The watcher doesn't wait for its log to be read. It keeps 16 MiB of lines, then drops them and says

@@ -4,6 +4,7 @@ import cli
 import exec
 import streams
 import system
+import ./countdown { Countdown }
 import ./protocol
 import ./session { Answer, Request }
 
@@ -30,7 +31,7 @@ const max_logged_chars = 1000
 // There's never more than one child, so it always has this key.
 const key = 0
 
-type Phase = off(until: MonotonicTime) | idle | busy(deadline: MonotonicTime) | stopping
+type Phase = off(until: MonotonicTime) | idle | busy(Countdown) | stopping
 
 pub type Checker {
   program: Program,
@@ -70,7 +71,7 @@ pub fn Checker.is_ready(self) -> Bool {
 pub fn Checker.wake_time(self, has_work: Bool) -> MonotonicTime {
   match @phase {
     :off(until) if has_work => until
-    :busy(deadline) => deadline
+    :busy(time) => time.next_count()
     :off(_) | :idle | :stopping => MonotonicTime.distant_future()
   }
 }
@@ -80,18 +81,27 @@ pub fn Checker.send(edit self, request: Request) {
 
   if @phase is :off(_) { @start() }
   @write(protocol.request_line(request))
-  @phase = :busy(Clock.monotonic() + @timeout)
+  @phase = :busy(Countdown.new(@timeout, Clock.monotonic()))
   @chatter_count = 0
 }
 
 pub fn Checker.cancel(edit self, id: Int) { @write(protocol.cancel_line(id)) }
 
-// If the checker has closed its input, its exit or its deadline will report that.
+// If the checker has closed its input, its exit or its timeout will report that.
 fn Checker.write(edit self, line: Str) { _ = @process.send(key, line) }
 
 // Stops the clock, once the open request has had its answer.
 pub fn Checker.rest(edit self) {
   if @phase is :busy(_) { @phase = :idle }
+}
+
+// Counts the time until `now` against the open request.
+pub fn Checker.count_time(edit self, now: MonotonicTime) {
+  if edit @phase is :busy(time) { time.count(now) }
+}
+
+pub fn Checker.pause_time(edit self) {
+  if edit @phase is :busy(time) { time.pause() }
 }
 
 fn Checker.start(edit self) {
@@ -150,7 +160,7 @@ pub fn Checker.next_event(edit self) -> Event? {
   }
 
   // This comes last, so that an answer that arrived while the watcher was held up still counts.
-  if @phase is :busy(deadline) and Clock.monotonic() >= deadline {
+  if @phase is :busy(time) and time.is_up() {
     @give_up()
     return :lost("it gave no answer in {@timeout}")
   }

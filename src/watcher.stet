@@ -118,7 +118,7 @@ fn Watcher.work_between_suspensions(edit self, files: [cli.File]) {
   loop {
     invariant @session.statements.is_empty()
 
-    sockets.receive_signals([:tstp], ctrl_z => @keep_in_step(ctrl_z))
+    sockets.receive_signals([:tstp, :cont], signals => @keep_in_step(signals))
     if tasks.is_canceled() { return }
 
     // The signal isn't being caught now, so it does whatever it would have done. The first process
@@ -133,7 +133,7 @@ fn Watcher.work_between_suspensions(edit self, files: [cli.File]) {
 }
 
 // Runs until the task is canceled or Ctrl-Z is pressed.
-fn Watcher.keep_in_step(edit self, ctrl_z: SignalQueue) {
+fn Watcher.keep_in_step(edit self, signals: SignalQueue) {
   // Nobody was watching until now, so only what's read from here on may be marked.
   proved require @session.statements.is_empty()
 
@@ -144,9 +144,9 @@ fn Watcher.keep_in_step(edit self, ctrl_z: SignalQueue) {
     if Clock.monotonic() >= @waiters.next_poll { @answer_waiters() }
     @send_requests()
     if Clock.monotonic() >= @status_time() { @show_status() }
-    signal = @wait(ctrl_z)
+    signal = @time_checker(@wait(signals), signals)
     while @checker.next_event() is some(event) { @handle(event) }
-    if signal is not none { return }
+    if signal == :tstp { return }
   }
 }
 
@@ -199,6 +199,26 @@ fn Watcher.wait(edit self, signals: SignalQueue) -> unix.SignalKind? {
   )
 
   @sources.note(changes)
+  signal
+}
+
+// Counts the time that has passed against the checker, unless a signal says that the watcher has
+// been paused or is about to be. Returns that signal, which `heard` may already be.
+fn Watcher.time_checker(
+  edit self,
+  heard: unix.SignalKind?,
+  signals: SignalQueue,
+) -> unix.SignalKind? {
+  // A pause that ended before `now` has left its SIGCONT, so the signals are looked at afterward.
+  claim before Checker.count_time(_, now) {
+    heard is none
+      and (last Clock.monotonic returned time and time == now)
+      and after Clock.monotonic returned _ { SignalQueue.next returned none }
+  }
+
+  now = Clock.monotonic()
+  signal = heard else signals.next(wait: 0s)
+  if signal is none { @checker.count_time(now) } else { @checker.pause_time() }
   signal
 }
 
