@@ -105,6 +105,15 @@ pub fn Checker.pause_time(edit self) {
 }
 
 fn Checker.start(edit self) {
+  // The checker has only its pipes to the watcher, so no terminal or other reader can hold it up.
+  claim before exec.start(_, options) {
+    options.input is :pipe
+      and options.output is :pipe
+      and options.error is :pipe
+      and options.extra_fds.is_empty()
+      and not options.passes_inherited_fds
+  }
+
   command: Command = match @program {
     :stand_in => "/proc/self/exe stand-in"
     :external(name, arguments) => exec.any_program(name.setting(), arguments)

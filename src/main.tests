@@ -1,4 +1,5 @@
 // These tests run the real main on a simulated machine.
+import arrays
 import exec { Script }
 import file_details
 import streams
@@ -1661,5 +1662,24 @@ test "however the watcher is paused, a checker keeps the time it had left, and g
     // It can't tell to within 100 ms when a pause began, and takes up to 50 ms to start.
     _ = tasks.sleep(cost + min(100ms * stretches.size, 2s - time_left) + 60ms)
     expect Exec.signals.has(:term)
+  })
+}
+
+test "the checker's warnings are all passed on as they are, and before word of its loss" (
+  bursts: [Burst; 2],
+  is_unfinished: Bool,
+) with scenarios {
+  set_time_limit(120s)
+  [first, second] = arrays.map(bursts, burst => burst.lines().map(line => "{line}\n").join(""))
+  with_files("one.", "", () => {
+    last = if is_unfinished { "and th" } else { "" }
+    steps: List<exec.ScriptStep> = [:stderr(first), :sleep(1s), :stderr(second + last)]
+    Exec.register("prover", Script { steps, code: 3 })
+    process = start_command("watch --checker prover a.v")
+    _ = tasks.sleep(500ms)
+    expect process.stderr() == first
+    _ = tasks.sleep(1s)
+    warnings = first + second + if is_unfinished { "and th\n" } else { "" }
+    expect process.stderr() == warnings + "lost the checker: it exited with code 3\n"
   })
 }

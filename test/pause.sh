@@ -7,13 +7,13 @@ top=$PWD
 now() { date +%s%3N; }
 fail() { echo "$scene: $1"; cat .uptohere/status log; exit 1; }
 
-# Its argument is how long it takes to start.
+# Its arguments are how long it takes to start, and the stream for its progress.
 cat > checker <<'END'
 #!/bin/sh
 sleep "$1"
 while read -r line; do
   id=${line#*\"id\":}; id=${id%%[,\}]*}
-  case $line in *'"B."'*) sleep 1; yes "$(printf '%099d' 0)" | head -700 ;; esac
+  case $line in *'"B."'*) sleep 1; yes "$(printf '%099d' 0)" | head -700 >&"$2" ;; esac
   echo "{\"id\":$id,\"result\":\"ok\"}"
 done
 END
@@ -40,10 +40,12 @@ completes() {
 }
 
 prints() {
-  watch 'A. B.' --checker "$top/checker" --arg=0 --timeout 2s
+  watch 'A. B.' --checker "$top/checker" --arg=0 --arg="${2-1}" --timeout 2s
   sleep 0.4; pause "$1" 3
   completes
 }
+
+warns() { prints "$1" 2; }
 
 reads() {
   watch "A \"$(printf '%0200000d' 0)\"." --checker "$top/checker" --arg=1 --timeout 2s
@@ -63,7 +65,7 @@ hangs() {
 }
 
 for signal in TSTP STOP; do
-  for kind in prints reads hangs; do
+  for kind in prints warns reads hangs; do
     (scene="$kind $signal"; $kind $signal) & started
   done
 done

@@ -1,15 +1,18 @@
 #!/bin/sh
-# Runs a checker that prints warnings, with the watcher on a real terminal.
+# Runs a checker that prints warnings, with the watcher's standard error in each state that could
+# hold it up.
 set -eu
 . "$(dirname "$0")/helpers.sh"
 
-top=$PWD
-fail() { echo "$scene: $1"; cat .uptohere/status; tail -5 log; exit 1; }
+fail() { echo "$scene: $1"; cat .uptohere/status; tail -5 log | cut -c-200; exit 1; }
 
+# It has a last word when it's stopped, which is neither a whole line nor UTF-8.
 cat > checker <<'END'
 #!/bin/sh
+trap 'printf "goodbye\377" >&2; exit' TERM
 while read -r line; do
   id=${line#*\"id\":}; id=${id%%[,\}]*}
+  case $line in *Flood*) seq -f '%0999.0f' 50000 >&2 ;; esac
   echo "warning $id" >&2
   echo "{\"id\":$id,\"result\":\"ok\"}"
 done
@@ -34,16 +37,76 @@ checks() {
   if grep -q restarts .uptohere/status; then fail "a healthy checker was killed"; fi
 }
 
-scene=Ctrl-S
-mkdir paused; cd paused
-echo 'A. B.' > a.v
-on_terminal -tostop
-checks 2
-ctrl_s
-echo 'A. B. C.' > a.v
-checks 3
-sleep 5
-checks 3
-if grep -q 'warning 3' log; then fail "the terminal wasn't paused"; fi
-ctrl_q
-wait_for grep -q 'warning 3' log
+# on_pipe: watches a.v with its standard error on a full pipe, whose other end is fd 3.
+on_pipe() {
+  mkfifo pipe
+  exec 3<> pipe
+  yes '' | dd of=pipe oflag=nonblock bs=4096 2> /dev/null || true
+  : > log
+  "$PROGRAM" watch --checker ../checker --timeout 10s a.v 2> pipe 3<&- & watcher=$!
+  trap 'kill $watcher; wait' EXIT
+}
+
+warnings() { grep -ao 'warning [0-9]*' log | tr -dc '0-9'; }
+has_warned() { test "$(warnings)" = "$1"; }
+
+paused() {
+  on_terminal -tostop
+  checks 2
+  wait_for has_warned 12
+  ctrl_s
+  echo 'A. B. C. D.' > a.v
+  checks 4
+  sleep 5
+  checks 4
+  has_warned 12 || fail "the terminal wasn't paused"
+  ctrl_q
+  wait_for has_warned 1234
+}
+
+# The checker isn't in the terminal's foreground, so it couldn't write there itself.
+tostop() {
+  on_terminal tostop
+  checks 2
+  wait_for has_warned 12
+}
+
+closed_pipe() {
+  on_pipe
+  checks 2
+  exec 3<&-
+  echo 'A. B. C.' > a.v
+  checks 3
+}
+
+# Each line is either shown whole and in order, or counted as dropped.
+unread_pipe() {
+  echo 'Flood.' > a.v
+  on_pipe
+  checks 1
+  wait_for shows 'state: complete'
+  cat pipe >> log 3<&- &
+  exec 3<&-
+  wait_for grep -q 'lines of the log were dropped' log
+  echo 'Flood. B.' > a.v
+  wait_for grep -qx 'warning 2' log
+  shown=$(grep -cxE '[0-9]{999}' log)
+  test "$shown" -gt 16000
+  test "$(grep -xE '[0-9]{999}' log | cksum)" = "$(seq -f '%0999.0f' "$shown" | cksum)"
+
+  # The flood is followed by a warning, and by the watcher's own `complete`.
+  grep -qx "$((50002 - shown)) lines of the log were dropped" log
+}
+
+last_word() {
+  start --checker ../checker a.v
+  checks 2
+  kill $watcher; wait $watcher || test $? = 143
+  test "$(tail -c 8 log)" = "$(printf 'goodbye\377')"
+}
+
+for scene in paused tostop closed_pipe unread_pipe last_word; do
+  (mkdir $scene; cd $scene; echo 'A. B.' > a.v; $scene) & started
+done
+
+all_pass
