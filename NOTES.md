@@ -30,8 +30,8 @@
     statement, and one that's still needed then is sent.
 13. README.md's hook passes a commit only if the watched files were checked as they're committed.
 14. Deleting the statement that's being checked costs no more than replacing it.
-15. Pausing the watcher never gets a healthy checker killed. Once it's resumed, the checker has at
-    least the time that it had left, and at most one whole `--timeout`.
+15. Pausing the watcher or its terminal never gets a healthy checker killed. Once the watcher is
+    resumed, the checker has at least the time that it had left, and at most one whole `--timeout`.
 
 ## Other rules
 - These stay as README.md gives them, by the owner's choice: the punctuation, with `...` and quotes in
@@ -77,8 +77,8 @@
 - A line from the checker of over 64 MiB gets it restarted.
 - A cancel doesn't start the count of 100 logged lines again, and nor does an answer.
 - The watcher doesn't wait for its log to be read. It keeps 16 MiB of lines, then drops them and says
-  how many, and gives the last ones a second when it ends. A checker that blocks on its own standard
-  error counts as hung.
+  how many, and gives the last ones a second when it ends. The checker's standard error counts among
+  them. If it stops in the middle of a line, the watcher's next line starts a new one.
 - If a save isn't over within a second, the file is shown as being written. At the start and after
   Ctrl-Z, the files count as having been quiet for 50 ms.
 - A file that's another user's or on NFS counts as open only from a write that inotify reports until

@@ -4,7 +4,9 @@ import cli
 import exec
 import streams
 import system
+import tasks
 import ./countdown { Countdown }
+import ./log_queue { Backlog }
 import ./protocol
 import ./session { Answer, Request }
 
@@ -122,7 +124,7 @@ fn Checker.start(edit self) {
   options = exec.Start {
     input: :pipe,
     output: :pipe,
-    error: :inherit,
+    error: :pipe,
     // Whatever it starts, such as a solver, ends with it. That holds even if the watcher is killed.
     group: :tree(0s),
     input_permit: exec.any_input(),
@@ -159,12 +161,13 @@ pub fn Checker.next_event(edit self) -> Event? {
 
     match @process.next() else break {
       :output(_, bytes) => if @phase is not :stopping { @unread.extend(bytes) }
+      :error(_, bytes) => Backlog.pass_on(bytes)
       :exited(_, result) => {
         was_expected = @phase is :stopping
         @phase = :off(Clock.monotonic() + restart_delay)
         if not was_expected { return :lost(describe(result.status)) }
       }
-      :error(_, _) | :writable(_) => {}
+      :writable(_) => {}
     }
   }
 
@@ -203,7 +206,14 @@ pub fn Checker.give_up(edit self) {
   @phase = :stopping
 }
 
-pub fn Checker.shut_down(edit self) { @process.stop_all() }
+// Stops the process and waits for it, passing on what it prints on standard error meanwhile.
+pub fn Checker.shut_down(edit self) {
+  @give_up()
+  while not @process.is_empty() {
+    tasks.uncanceled(forever, () => @wait())
+    _ = @next_event()
+  }
+}
 
 fn describe(status: exec.ExitStatus) -> Text {
   match status {

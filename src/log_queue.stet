@@ -1,5 +1,6 @@
 // A log that never makes its writer wait. The usual one holds up the whole program while nobody is
-// reading standard error, and the status would then go on marking text that has changed.
+// reading standard error, and the status would then go on marking text that has changed. The
+// checker's standard error goes the same way.
 import exec
 import net
 import system { LogLevel, LogRecord }
@@ -14,19 +15,38 @@ const drain_time = 1s
 const changed = tasks.Notify.new()
 
 pub port Backlog {
+  // Adds part of the checker's standard error, which may begin or end in the middle of a line.
+  pass_on(bytes: [u8])
+
   // Takes all that there is to write, which is only empty once the log is closed.
-  next() -> Text?
+  next() -> List<u8>?
   close()
   is_closed() -> Bool
 }
 
-pub shared type LogQueue { text: Text = "", dropped: Int = 0, has_closed: Bool = false }
+// The checker's latest line is `open` until its end comes, or `cut` if the rest is to be dropped.
+type LastLine = ended | open | cut
+
+pub shared type LogQueue {
+  bytes: List<u8> = [],
+  last_line: LastLine = :ended,
+  dropped: Int = 0,
+  has_closed: Bool = false,
+}
 
 pub fn LogQueue.new() -> LogQueue { LogQueue {} }
 
+fn LogQueue.is_full(self) -> Bool { @bytes.size >= max_unwritten_bytes }
+
+fn LogQueue.end_line(edit self) {
+  if @last_line is :open { @bytes.push('\n') }
+  @last_line = :ended
+}
+
 pub LogQueue is Log {
   fn line(edit self, line: LogLine) {
-    if @text.size < max_unwritten_bytes { @text.add("{Str(line)}\n") } else { @dropped += 1 }
+    @end_line()
+    if @is_full() { @dropped += 1 } else { @bytes.extend("{Str(line)}\n") }
     changed.wake_all()
   }
 
@@ -35,12 +55,34 @@ pub LogQueue is Log {
 }
 
 pub LogQueue is Backlog {
-  fn next(edit self) -> Text? {
-    if @text.is_empty() and not @has_closed { return none }
-    if @dropped > 0 { @text.add("{@dropped} lines of the log were dropped\n") }
+  fn pass_on(edit self, bytes: [u8]) {
+    var rest = bytes
+    while not rest.is_empty() {
+      size = min(rest.find_or_end('\n') + 1, rest.size)
+      if @last_line is not :cut {
+        if @is_full() {
+          @end_line()
+          @dropped += 1
+          @last_line = :cut
+        } else {
+          @bytes.extend(rest[..size])
+          @last_line = :open
+        }
+      }
+
+      if rest[size - 1] == '\n' { @last_line = :ended }
+      rest = rest[size..]
+    }
+
+    changed.wake_all()
+  }
+
+  fn next(edit self) -> List<u8>? {
+    if @bytes.is_empty() and not @has_closed { return none }
+    if @dropped > 0 { @bytes.extend("{@dropped} lines of the log were dropped\n") }
 
     @dropped = 0
-    replace(edit @text, "")
+    replace(edit @bytes, [])
   }
 
   fn close(edit self) {
@@ -68,11 +110,11 @@ pub fn write_during(work: fn() -> u8) -> u8 {
 // What can't be written is lost, since there's nowhere to report it.
 fn write_backlog() {
   opened = Exec.standard_stream(:error)
-  while changed.wait_for_item(() => Backlog.next()) is :ok(text) and not text.is_empty() {
+  while changed.wait_for_item(() => Backlog.next()) is :ok(bytes) and not bytes.is_empty() {
     match opened {
-      :ok(output) => _ = Net.write(output, text)
+      :ok(output) => _ = Net.write(output, bytes)
       // A log that may hold up the program is still better than none.
-      :failed(_) => _ = Stderr.write(text)
+      :failed(_) => _ = Stderr.write(bytes)
     }
   }
 }

@@ -84,9 +84,9 @@ unread_pipe() {
   echo 'Flood.' > a.v
   on_pipe
   checks 1
-  wait_for shows 'state: complete'
-  cat pipe >> log 3<&- &
-  exec 3<&-
+  "$PROGRAM" wait > out
+  exec 4< pipe 3<&-
+  cat <&4 >> log &
   wait_for grep -q 'lines of the log were dropped' log
   echo 'Flood. B.' > a.v
   wait_for grep -qx 'warning 2' log
