@@ -1,5 +1,4 @@
 // These tests run the real main on a simulated machine.
-import arrays
 import exec { Script }
 import file_details
 import streams
@@ -632,7 +631,8 @@ fn Burst.lines(self) -> List<Text> {
   List.filled_by(@count, index => "{index.zero_pad(3)} {@glyph.text.repeat(@length.chars - 4)}")
 }
 
-fn Burst.printed(self) -> exec.ScriptStep { :stdout(@lines().map(line => "{line}\n").join("")) }
+fn Burst.text(self) -> Text { @lines().map(line => "{line}\n").join("") }
+fn Burst.printed(self) -> exec.ScriptStep { :stdout(@text()) }
 
 fn expected_log(first: Burst, second: Burst) -> List<Text> {
   lines = first.lines() + second.lines()
@@ -1670,7 +1670,7 @@ test "the checker's warnings are all passed on as they are, and before word of i
   is_unfinished: Bool,
 ) with scenarios {
   set_time_limit(120s)
-  [first, second] = arrays.map(bursts, burst => burst.lines().map(line => "{line}\n").join(""))
+  (first, second) = (bursts[0].text(), bursts[1].text())
   with_files("one.", "", () => {
     last = if is_unfinished { "and th" } else { "" }
     steps: List<exec.ScriptStep> = [:stderr(first), :sleep(1s), :stderr(second + last)]

@@ -117,7 +117,8 @@ rm "$top/bin/uptohere"
 cat > "$top/bin/uptohere" <<'END'
 #!/bin/sh
 save() { echo "Claim 1 = $1." > a.v; }
-stage() { git update-index --cacheinfo "100644,$(echo "Claim 1 = $1." | git hash-object -w --stdin),a.v"; }
+blob() { echo "Claim 1 = $1." | git hash-object -w --stdin; }
+stage() { git update-index --cacheinfo "100644,$(blob "$1"),a.v"; }
 eval "$BEFORE"
 "$PROGRAM" "$@" || exit
 eval "$AFTER"
