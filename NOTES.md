@@ -57,7 +57,7 @@
   compared with those last read from it, even past a file that's missing or unfinished. So moving a
   statement to another file starts the time again, and a slow save or Ctrl-Z alone doesn't.
 - A file that goes missing or unreadable, or a comment left open above other statements, starts that
-  time again, and so does mending it.
+  time again, since it takes statements away. So does mending it, if that brings any back.
 - When that time is up, a save that's under way is waited for until it takes effect. One that isn't
   over within a second holds up no rewind in an earlier file, and counts once it's over.
 - A check that goes on during the delay keeps its timeout. If it's accepted while its text is
