@@ -1,14 +1,5 @@
 # Notes
 
-## Open questions
-- Should the commit hook pass a watched file that the commit can't hold, such as a library outside the
-  repository? For now it refuses the commit, since the rest would be committed without that file.
-- Should package.stet let the watcher read anything? For now it lists only what the command line names.
-  That's why a file that's reached by `..` goes missing when a folder above it is renamed. It's also
-  why two odd paths still log `Limits: denied a read`, though both are watched as they should be: a
-  relative link that goes on into the renamed folder by its new name, and a path that's spelled like
-  the status's but leads through a link and `..` to a missing folder.
-
 ## Rules that must always hold
 1. A statement is marked checked only if it, and everything before it, match what the checker
    accepted.
@@ -28,12 +19,18 @@
 11. What `wait` keeps in the state folder doesn't pile up, and replaces no file of mine.
 12. No undo or cancel is sent sooner than `--rewind-delay` after the last save that changed a
     statement, and one that's still needed then is sent.
-13. README.md's hook passes a commit only if the watched files were checked as they're committed.
+13. README.md's hook passes a commit only if the watched files were checked as they're committed. So
+    it refuses one that can't hold a watched file.
 14. Deleting the statement that's being checked costs no more than replacing it.
 15. Pausing the watcher or its terminal never gets a healthy checker killed. Once the watcher is
     resumed, the checker has at least the time that it had left, and at most one whole `--timeout`.
 
 ## Other rules
+- package.stet lets the program read only the state folder and what the command line names, even
+  where that costs a file that's reached by `..`. Two odd paths log `Limits: denied a read`, though
+  both are watched as they should be: a relative link that goes on into the renamed working folder by
+  its new name, and a path that's spelled like the status's but leads through a link and `..` to a
+  missing folder.
 - These stay as README.md gives them, by the owner's choice: the punctuation, with `...` and quotes in
   comments; `A *(* why *)m` being sent as `A *m`; our own protocol; two tries for a statement; the
   waits of 10 s and 50 ms; exit code 1 when the checker can't be started again; and the limits of
