@@ -11,10 +11,20 @@ import server/scenarios {
 import ./protocol
 import ./session { Answer, Verdict }
 
-// The stand-in is this same program, so it runs as another process on that machine.
+// Runs the scene on a machine that has these texts in a.v and b.v, and has every checker installed.
 fn with_files(first: Str, second: Str, scene: fn()) {
   files: [(Str, [u8])] = [("a.v", first), ("b.v", second)]
-  scenarios.run(main, autostart: false, files: files, other_programs: _ => main(), scene)
+  scenarios.run(main, autostart: false, files: files, other_programs: run_checker, scene)
+}
+
+fn run_checker(name: Str) -> u8 {
+  match name {
+    "recorder" => recording_checker() catch _ { return 1 }
+    "timer" => timing_checker() catch _ { return 1 }
+    else => return main()  // The stand-in is this same program.
+  }
+
+  0
 }
 
 fn start_demo() -> HostProcess { start_command("watch --demo --timeout 1m a.v b.v") }
@@ -366,12 +376,7 @@ test "a hung checker gets SIGTERM, and SIGKILL a second later" with scenarios {
 
 // A checker that takes its time and ignores cancels. It adds a line to the file `requests` for each
 // check and undo, and one to `stacks` for each stack that it comes to hold, before it answers.
-fn recording_checker() -> u8 {
-  record_requests() catch _ { return 1 }
-  0
-}
-
-fn record_requests() {
+fn recording_checker() {
   var stack = List<Text>(), lines = streams.LineReader.new(system.no_limit)
   while lines.next(() => io.read_stdin_chunk()) {
     var verdict = Verdict.ok
@@ -395,19 +400,7 @@ fn record_requests() {
   }
 }
 
-fn with_recording_checker(first: Str, second: Str, scene: fn()) {
-  files: [(Str, [u8])] = [("a.v", first), ("b.v", second)]
-  scenarios.run(
-    main,
-    autostart: false,
-    files: files,
-    other_programs: _ => recording_checker(),
-    () => {
-      _ = start_command("watch --checker recorder a.v b.v")
-      scene()
-    },
-  )
-}
+fn start_with_recorder() { _ = start_command("watch --checker recorder a.v b.v") }
 
 fn lines_in(path: Str) -> List<Text> { (read_file(path) else "").lines().map(line => copy line) }
 
@@ -437,7 +430,8 @@ test "at every moment, what the status marks is a stack that the checker has hel
 ) with scenarios {
   set_time_limit(120s)
   var first = Version { steps: [:one, :two] }, second = Version { steps: [:one] }
-  with_recording_checker(first.source(), second.source(), () => {
+  with_files(first.source(), second.source(), () => {
+    start_with_recorder()
     for revision in revisions {
       if revision.is_first { first = revision.version } else { second = revision.version }
       write_file(if revision.is_first { "a.v" } else { "b.v" }, revision.version.source())
@@ -462,7 +456,8 @@ test "at every moment, what the status marks is a stack that the checker has hel
 
 test "the checker hears nothing of saves that only edit comments, even while it's busy"
     with scenarios {
-  with_recording_checker("one. two.", "f (x, α). wrong.", () => {
+  with_files("one. two.", "f (x, α). wrong.", () => {
+    start_with_recorder()
     for (first, second) in [
       ("(* Title *)\none.(* a *)two.", "f ((* b *) x (* c *), α(* d *)). wrong."),
       ("(* (* Nested. *) \" *) one. two.", "f (x, (* never closed"),
@@ -501,7 +496,8 @@ test "a status that's removed comes back, though nothing has changed" with scena
 
 test "moving a statement to the next file rewinds nothing, if the two are saved together"
     with scenarios {
-  with_recording_checker("one. two.", "three.", () => {
+  with_files("one. two.", "three.", () => {
+    start_with_recorder()
     expect_status(2s, ["state: complete"])
     write_file("a.v", "one.")
     _ = tasks.sleep(2ms)
@@ -568,7 +564,8 @@ test "an old status that's put back, as by git, doesn't stay" with scenarios {
 
 // Starts the recording checker on one file, and waits until all of it is checked.
 fn with_checked(source: Str, scene: fn()) {
-  with_recording_checker(source, "", () => {
+  with_files(source, "", () => {
+    start_with_recorder()
     expect_status(2s, ["state: complete"])
     scene()
   })
@@ -1179,7 +1176,8 @@ test "every answer is true of the files as they were when it was asked for, or s
 ) with scenarios {
   set_time_limit(120s)
   var first = Version { steps: [:one, :two] }, second = Version { steps: [:one] }
-  with_recording_checker(first.source(), second.source(), () => {
+  with_files(first.source(), second.source(), () => {
+    start_with_recorder()
     var versions = List<(Version, Version)>(), open = List<Asked>()
     for count, Round { revision, ask } in rounds {
       if revision.is_first { first = revision.version } else { second = revision.version }
@@ -1204,7 +1202,9 @@ test "every answer is true of the files as they were when it was asked for, or s
 
 test "the checker is asked the same, however many are waiting" with scenarios {
   waiter_count = each(0, 4)
-  with_recording_checker("one. two.", "three.", () => {
+  with_files("one. two.", "three.", () => {
+    start_with_recorder()
+
     // The statement that moves is in neither file for a moment, and then one file is missing.
     for (path, text, pause) in [
       ("b.v", "three.", 1500ms),
@@ -1477,23 +1477,10 @@ fn timing_checker() {
   }
 }
 
-// Starts that checker, and waits until it's working on the second of two statements.
-fn with_timing_checker(options: Str, scene: fn()) {
-  files: [(Str, [u8])] = [("a.v", "one."), ("b.v", "two.")]
-  scenarios.run(
-    main,
-    autostart: false,
-    files: files,
-    other_programs: _ => {
-      timing_checker() catch _ { return 1 }
-      0
-    },
-    () => {
-      _ = start_command("watch --checker timer {options} a.v b.v")
-      expect_after(300ms, ["checked: 1 of 2"])
-      scene()
-    },
-  )
+// Waits until the timing checker is working on `two.`, the second of two statements.
+fn start_with_timer(options: Str) {
+  _ = start_command("watch --checker timer {options} a.v b.v")
+  expect_after(300ms, ["checked: 1 of 2"])
 }
 
 // The pauses are on each side of a delay of 500 ms, and of the 50 ms that a save takes to settle.
@@ -1512,7 +1499,8 @@ test "no undo or cancel comes within the delay of a change, and those that are n
   typing: Typing,
 ) with scenarios {
   set_time_limit(120s)
-  with_timing_checker("--rewind-delay 500ms", () => {
+  with_files("one.", "two.", () => {
+    start_with_timer("--rewind-delay 500ms")
     var first: List<Step> = [:one], second: List<Step> = [:two], changes = List<Int>()
     for count, typed in typing {
       edit steps = if typed.is_first { first } else { second }
@@ -1556,7 +1544,8 @@ test "deleting the statement that's being checked cancels it, and keeps the rest
 }
 
 test "the cancel of a deleted statement waits for the delay" with scenarios {
-  with_timing_checker("--rewind-delay 2s", () => {
+  with_files("one.", "two.", () => {
+    start_with_timer("--rewind-delay 2s")
     write_file("b.v", "")
     expect_after(2s, ["state: complete"])
     expect read_file("working_on") is not none
@@ -1599,7 +1588,8 @@ test "the checker works on nothing that's gone, and gives up nothing that may st
   rewrites: Rewrites,
 ) with scenarios {
   set_time_limit(120s)
-  with_timing_checker("--timeout 1h", () => {
+  with_files("one.", "two.", () => {
+    start_with_timer("--timeout 1h")
     var files: List<Version?> = [Version { steps: [:one] }, Version { steps: [:two] }]
 
     // The statement that the checker should be working on, after all those before it.
