@@ -217,6 +217,26 @@ test "a full disk leaves no false marks, and the status comes back" with scenari
   })
 }
 
+table ProofFile | path: Str {
+  first         | "a.v"
+  second        | "b.v"
+}
+
+// A drawn save. Each test chooses what a file can hold, and what happens before the next save.
+data Save<Content> { file: ProofFile, content: Content }
+type UpToSix<T> = List<T> where it.size <= 6
+
+// Saves the content's text, or removes the file if it has none. `files` is the test's own record of
+// what each file holds.
+fn Save.apply<Content: Copy + Owned>(self, edit files: [Content], text_of: fn(Content) -> Text?) {
+  files[Int(@file)] = @content
+  if text_of(@content) is some(text) {
+    write_file(@file.path, text)
+  } else {
+    remove_tree("./{@file.path}")
+  }
+}
+
 table Line   | text: Str {
   define_one | "Let x = 1."
   define_two | "Let x = 2."
@@ -227,8 +247,6 @@ table Line   | text: Str {
 }
 
 type Draft = List<Line> where it.size <= 4
-data Edit { is_first: Bool, draft: Draft, pause: u8 }
-type Edits = List<Edit> where it.size <= 6
 
 // How many statements are right, from the top.
 fn right_count(lines: [Line]) -> Int {
@@ -251,21 +269,19 @@ fn right_count(lines: [Line]) -> Int {
 }
 
 test "whenever two authors save, the frontier ends up where a fresh check would put it" (
-  edits: Edits,
+  saves: UpToSix<(Save<Draft>, u8)>,
 ) with scenarios {
   set_time_limit(120s)
   with_files("", "", () => {
     _ = start_demo()
-    var first = List<Line>(), second = List<Line>()
-    for change in edits {
-      if change.is_first { first = change.draft } else { second = change.draft }
-      text = change.draft.map(line => line.text).join("\n")
-      write_file(if change.is_first { "a.v" } else { "b.v" }, text)
-      _ = tasks.sleep(Duration.from_ms(Int(change.pause) * 2))
+    var files: List<Draft> = [[], []]
+    for (save, pause) in saves {
+      save.apply(edit files, draft => draft.map(line => line.text).join("\n"))
+      _ = tasks.sleep(2ms * Int(pause))
     }
 
     _ = tasks.sleep(12s)
-    lines = first + second
+    lines = files[0] + files[1]
     total = lines.count(line => line is not :comment)
     expect_status(0s, ["checked: {right_count(lines)} of {total}"])
     expect shows(["state: complete"]) == (right_count(lines) == total)
@@ -417,39 +433,49 @@ table Step | text: Str {
 
 type Steps = List<Step> where it.size <= 3
 data Version { steps: Steps, is_unfinished: Bool = false }
-data Revision { is_first: Bool, version: Version, ticks: Ticks }
 type Ticks = Int where 1 <= it <= 8
-type Revisions = List<Revision> where it.size <= 6
 
 fn Version.source(self) -> Text {
   @steps.map(step => step.text).join("\n") + if @is_unfinished { " (* to do" } else { "" }
 }
 
+// The statements up to the first file that's missing or unfinished, and whether there's no such
+// file.
+fn known_steps(files: [Version?]) -> (List<Step>, Bool) {
+  var steps = List<Step>()
+  for file in files {
+    version = file else return (steps, false)
+    steps += version.steps
+    if version.is_unfinished { return (steps, false) }
+  }
+
+  (steps, true)
+}
+
 test "at every moment, what the status marks is a stack that the checker has held" (
-  revisions: Revisions,
+  saves: UpToSix<(Save<Version>, Ticks)>,
 ) with scenarios {
   set_time_limit(120s)
-  var first = Version { steps: [:one, :two] }, second = Version { steps: [:one] }
-  with_files(first.source(), second.source(), () => {
+  var files: List<Version> = [Version { steps: [:one, :two] }, Version { steps: [:one] }]
+  with_files(files[0].source(), files[1].source(), () => {
     start_with_recorder()
-    for revision in revisions {
-      if revision.is_first { first = revision.version } else { second = revision.version }
-      write_file(if revision.is_first { "a.v" } else { "b.v" }, revision.version.source())
-      steps = first.steps + if first.is_unfinished { [] } else { second.steps }
-      for _ in 0..revision.ticks {
+    for (save, ticks) in saves {
+      save.apply(edit files, version => version.source())
+      (steps, _) = known_steps([files[0], files[1]])
+      for _ in 0..ticks {
         _ = tasks.sleep(120ms)
         checked = counts("checked")[0]
         expect checked <= steps.size
         marked = steps[..checked].map(step => step.text).join(" ")
         expect checked == 0 or lines_in("stacks").has(marked)
-        in_first = min(checked, first.steps.size)
+        in_first = min(checked, files[0].steps.size)
         expect counts("file") == [in_first, checked - in_first]
       }
     }
 
     // A watcher that marked nothing would have passed so far.
     _ = tasks.sleep(3s)
-    steps = first.steps + if first.is_unfinished { [] } else { second.steps }
+    (steps, _) = known_steps([files[0], files[1]])
     expect counts("checked") == [steps.find(:wrong) else steps.size]
   })
 }
@@ -1149,15 +1175,15 @@ test "a full disk delays an answer, and refuses a question" with scenarios {
   })
 }
 
-data Ask { is_first: Bool, line: AskedLine }
+data Ask { file: ProofFile, line: AskedLine }
 type AskedLine = Int where 1 <= it <= 4
-data Round { revision: Revision, ask: Ask }
+data Round { save: Save<Version>, ask: Ask, ticks: Ticks }
 type Rounds = List<Round> where it.size <= 5
 
 // The statements in the goal, or none if something unfinished is in it too. Each has its own line.
 fn Ask.statements(self, first: Version, second: Version) -> List<Step>? {
-  if not @is_first and first.is_unfinished { return none }
-  (earlier, last) = if @is_first { (List<Step>(), first) } else { (copy first.steps, second) }
+  if @file is :second and first.is_unfinished { return none }
+  (earlier, last) = if @file is :first { (List<Step>(), first) } else { (copy first.steps, second) }
   if last.is_unfinished and @line >= last.steps.size { return none }
   earlier + last.steps.first_items(@line)
 }
@@ -1175,18 +1201,17 @@ test "every answer is true of the files as they were when it was asked for, or s
   rounds: Rounds,
 ) with scenarios {
   set_time_limit(120s)
-  var first = Version { steps: [:one, :two] }, second = Version { steps: [:one] }
-  with_files(first.source(), second.source(), () => {
+  var files: List<Version> = [Version { steps: [:one, :two] }, Version { steps: [:one] }]
+  with_files(files[0].source(), files[1].source(), () => {
     start_with_recorder()
     var versions = List<(Version, Version)>(), open = List<Asked>()
-    for count, Round { revision, ask } in rounds {
-      if revision.is_first { first = revision.version } else { second = revision.version }
-      write_file(if revision.is_first { "a.v" } else { "b.v" }, revision.version.source())
-      versions.push((first, second))
-      waiter = start_command("wait {if ask.is_first { "a.v" } else { "b.v" }} --line {ask.line}")
+    for count, Round { save, ask, ticks } in rounds {
+      save.apply(edit files, version => version.source())
+      versions.push((files[0], files[1]))
+      waiter = start_command("wait {ask.file.path} --line {ask.line}")
       open.push(Asked { ask, waiter, first_version: count })
 
-      for _ in 0..(if count == rounds.size - 1 { 40 } else { revision.ticks }) {
+      for _ in 0..(if count == rounds.size - 1 { 40 } else { ticks }) {
         _ = tasks.sleep(80ms)
         open.retain(asked => {
           code = asked.waiter.exit_code() else return true
@@ -1492,32 +1517,24 @@ table Pause | time: Duration {
   long      | 900ms
 }
 
-data Typed { is_first: Bool, steps: Steps?, pause: Pause }
-type Typing = List<Typed> where it.size <= 6
-
+// A save with no content keeps the file's statements, and changes only a comment.
 test "no undo or cancel comes within the delay of a change, and those that are needed come" (
-  typing: Typing,
+  saves: UpToSix<(Save<Steps?>, Pause)>,
 ) with scenarios {
   set_time_limit(120s)
   with_files("one.", "two.", () => {
     start_with_timer("--rewind-delay 500ms")
-    var first: List<Step> = [:one], second: List<Step> = [:two], changes = List<Int>()
-    for count, typed in typing {
-      edit steps = if typed.is_first { first } else { second }
-      if typed.steps is some(new) and new != steps {
-        steps = new
-        changes.push(Clock.now().ms())
-      }
-
-      write_file(
-        if typed.is_first { "a.v" } else { "b.v" },
-        "{Version { steps }.source()} (* {count} *)",
-      )
-      _ = tasks.sleep(typed.pause.time)
+    var files: List<Steps> = [[:one], [:two]], changes = List<Int>()
+    for count, (drawn, pause) in saves {
+      earlier = copy files[Int(drawn.file)]
+      save = Save { file: drawn.file, content: drawn.content else earlier }
+      if save.content != earlier { changes.push(Clock.now().ms()) }
+      save.apply(edit files, steps => "{Version { steps }.source()} (* {count} *)")
+      _ = tasks.sleep(pause.time)
     }
 
     // Only an undo or a cancel can clear the way for these marks.
-    all = first + second
+    all = files[0] + files[1]
     expect_after(700ms, [
       "checked: {all.find_where(step => step != :one) else all.size} of {all.size}",
     ])
@@ -1568,24 +1585,8 @@ test "a check goes on through a deletion that's taken back in time, or an unclos
 }
 
 // A file with no version is missing.
-data Rewrite { is_first: Bool, version: Version? }
-type Rewrites = List<Rewrite> where it.size <= 6
-
-// The statements up to the first file that's missing or unfinished, and whether there's no such
-// file.
-fn known_steps(files: [Version?]) -> (List<Step>, Bool) {
-  var steps = List<Step>()
-  for file in files {
-    version = file else return (steps, false)
-    steps += version.steps
-    if version.is_unfinished { return (steps, false) }
-  }
-
-  (steps, true)
-}
-
 test "the checker works on nothing that's gone, and gives up nothing that may still be there" (
-  rewrites: Rewrites,
+  saves: UpToSix<Save<Version?>>,
 ) with scenarios {
   set_time_limit(120s)
   with_files("one.", "two.", () => {
@@ -1594,11 +1595,9 @@ test "the checker works on nothing that's gone, and gives up nothing that may st
 
     // The statement that the checker should be working on, after all those before it.
     var work: List<Step> = [:one, :two]
-    for Rewrite { is_first, version } in rewrites {
+    for save in saves {
       (earlier_work, earlier_check) = (copy work, read_file("working_on"))
-      path = if is_first { "a.v" } else { "b.v" }
-      files[if is_first { 0 } else { 1 }] = version
-      if version is some(new) { write_file(path, new.source()) } else { remove_tree("./{path}") }
+      save.apply(edit files, content => content.map(version => version.source()))
       _ = tasks.sleep(700ms)
 
       (steps, is_whole) = known_steps(files)
