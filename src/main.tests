@@ -1,18 +1,24 @@
 // These tests run the real main on a simulated machine.
 import exec { Script }
-import file_details
 import streams
 import tasks
-import unix
 import server/scenarios {
   HostProcess, becomes_true, consistently, main_host, read_file, run_command, set_disk_fault,
   start_command, write_file,
 }
 import ./protocol
+import ./scenes/helpers/disk {
+  lines_in, make_folder, make_link, remove_tree, save_by_rename, save_slowly, text_at,
+}
+import ./scenes/helpers/waiting { expect_bad_wait, expect_no_verdict, expect_verdict, expect_wait }
+import ./scenes/helpers/watching {
+  counts, expect_after, expect_rewind_after, expect_status, rewinds, shows, start_delayed,
+  start_demo, status_text, with_delay,
+}
 import ./session { Answer, Verdict }
 
 // Runs the scene on a machine that has these texts in a.v and b.v, and has every checker installed.
-fn with_files(first: Str, second: Str, scene: fn()) {
+pub fn with_files(first: Str, second: Str, scene: fn()) {
   files: [(Str, [u8])] = [("a.v", first), ("b.v", second)]
   scenarios.run(main, autostart: false, files: files, other_programs: run_checker, scene)
 }
@@ -25,16 +31,6 @@ fn run_checker(name: Str) -> u8 {
   }
 
   0
-}
-
-fn start_demo() -> HostProcess { start_command("watch --demo --timeout 1m a.v b.v") }
-
-fn status_text() -> Text { read_file(".uptohere/status") else "" }
-fn shows(lines: [Str]) -> Bool { lines.all(line => status_text().lines().has(line)) }
-
-fn expect_status(time: Duration, lines: [Str]) {
-  _ = becomes_true(time, () => shows(lines))
-  for line in lines { expect status_text().lines().has(line) }
 }
 
 test "the stand-in answers, takes its time and obeys a cancel" with scenarios {
@@ -418,13 +414,6 @@ fn recording_checker() {
 
 fn start_with_recorder() { _ = start_command("watch --checker recorder a.v b.v") }
 
-fn lines_in(path: Str) -> List<Text> { (read_file(path) else "").lines().map(line => copy line) }
-
-// The number before " of " in each line of the status that has this label.
-fn counts(label: Str) -> List<Int> {
-  status_text().lines().filter_map(line => line.strip_prefix("{label}: ")?.cut(' ').0.to_int())
-}
-
 table Step | text: Str {
   one      | "one."
   two      | "two."
@@ -721,13 +710,6 @@ test "the status isn't put where a watched file is yet to be written" with scena
   })
 }
 
-fn make_folder(path: Path) { main_host().run_function(() => io.make_folders(path)) }
-fn remove_tree(path: Path) { main_host().run_function(() => io.remove_tree(path)) }
-
-fn make_link(target: Path, at: Path) {
-  main_host().run_function(() => file_details.make_symlink(target, at))
-}
-
 // A folder with a link to each of state and state/status, which needn't exist.
 fn with_links(scene: fn()) {
   with_files("Let x = 1.", "", () => {
@@ -812,9 +794,6 @@ test "a watched file that comes to be the status is never replaced or removed" w
   })
 }
 
-// This follows links.
-fn text_at(path: Path) -> Text { main_host().run_function(() => io.read_text(path)) }
-
 test "a link in place of .uptohere is refused, unless --state names it" with scenarios {
   with_files("Let x = 1.", "", () => {
     make_folder("/notes")
@@ -898,22 +877,6 @@ test "whatever links are planted, and whenever, nothing outside the project chan
   })
 }
 
-// Expects a `wait` to end in time, and to print a status with these lines.
-fn expect_verdict(waiter: HostProcess, time: Duration, code: Int, lines: [Str] = []) {
-  expect waiter.wait_for_exit(time) == code and waiter.stderr() == ""
-  expect waiter.stdout().starts_with("state: ")
-  for line in lines { expect waiter.stdout().lines().has(line) }
-}
-
-fn expect_wait(arguments: Str, code: Int, lines: [Str] = []) {
-  expect_verdict(start_command("wait {arguments}"), 500ms, code, lines)
-}
-
-fn expect_no_verdict(waiter: HostProcess, time: Duration, code: Int) {
-  expect waiter.wait_for_exit(time) == code
-  expect waiter.stdout() == "" and waiter.stderr().lines().size == 1
-}
-
 fn save_in_place(path: Path, text: Str) {
   main_host().run_function(() => {
     writer = io.open_to_write(path)
@@ -921,8 +884,6 @@ fn save_in_place(path: Path, text: Str) {
     writer.add(text)
   })
 }
-
-fn save_by_rename(path: Path, text: Str) { main_host().run_function(() => io.save(path, text)) }
 
 test "wait gives the verdict on what was saved just before it" with scenarios {
   is_in_place = each(false, true)
@@ -974,10 +935,6 @@ test "wait gives up when the watcher ends or is suspended, however briefly" with
     process.signal(signal)
     expect_no_verdict(waiter, 500ms, 3)
   })
-}
-
-fn expect_bad_wait(arguments: Str) {
-  expect_no_verdict(start_command("wait {arguments}"), 500ms, 2)
 }
 
 test "a goal takes in each statement that begins by its line" with scenarios {
@@ -1034,16 +991,6 @@ test "a save that's under way is waited for, unless it's after the goal" with sc
         expect_verdict(waiter, 3s, 1, ["state: rejected", "checked: 2 of 3"])
       },
     )
-  })
-}
-
-fn save_slowly(path: Path, first: Str, rest: Str) {
-  main_host().run_function(() => {
-    writer = io.open_to_write(path)
-    writer.resize(0)
-    writer.add(first)
-    _ = tasks.sleep(3s)
-    writer.add(rest)
   })
 }
 
@@ -1266,38 +1213,6 @@ test "a watched link is still the goal if it's pointed elsewhere just after the 
     main_host().run_function(() => io.rename("new_link.v", "link.v"))
     expect_verdict(waiter, 500ms, 1, ["next: link.v:1:1"])
   })
-}
-
-fn start_delayed(delay: Str) -> HostProcess {
-  start_command("watch --demo --rewind-delay {delay} a.v b.v")
-}
-
-// Starts the stand-in with a delay of 2 s, and waits until all of the proof is checked.
-fn with_delay(first: Str, second: Str, scene: fn(HostProcess)) {
-  with_files(first, second, () => {
-    process = start_delayed("2s")
-    expect_status(4s, ["state: complete"])
-    scene(process)
-  })
-}
-
-fn expect_after(time: Duration, lines: [Str]) {
-  _ = tasks.sleep(time)
-  expect_status(0s, lines)
-}
-
-fn rewinds(process: HostProcess) -> List<Int> {
-  process.stderr().lines().filter_map(line => {
-    line.strip_prefix("rewinding to before statement ")?.to_int()
-  })
-}
-
-// Expects the first rewind when this much more time has passed, and no sooner.
-fn expect_rewind_after(process: HostProcess, time: Duration, statement: Int) {
-  _ = tasks.sleep(time)
-  expect rewinds(process).is_empty()
-  _ = tasks.sleep(150ms)
-  expect rewinds(process) == [statement]
 }
 
 test "a slip that's taken back in time costs nothing, and without the delay it does"
