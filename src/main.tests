@@ -1,21 +1,24 @@
 // These tests run the real main on a simulated machine.
 import exec { Script }
-import streams
 import tasks
 import server/scenarios {
   HostProcess, becomes_true, consistently, main_host, read_file, run_command, set_disk_fault,
   start_command, write_file,
 }
-import ./protocol
+import ./scenes/helpers/checkers {
+  recording_checker, start_with_recorder, start_with_timer, timing_checker,
+}
 import ./scenes/helpers/disk {
   lines_in, make_folder, make_link, remove_tree, save_by_rename, save_slowly, text_at,
+}
+import ./scenes/helpers/drawn_saves {
+  ProofFile, Save, Step, Steps, Ticks, UpToSix, Version, known_steps,
 }
 import ./scenes/helpers/waiting { expect_bad_wait, expect_no_verdict, expect_verdict, expect_wait }
 import ./scenes/helpers/watching {
   counts, expect_after, expect_rewind_after, expect_status, rewinds, shows, start_delayed,
   start_demo, status_text, with_delay,
 }
-import ./session { Answer, Verdict }
 
 // Runs the scene on a machine that has these texts in a.v and b.v, and has every checker installed.
 pub fn with_files(first: Str, second: Str, scene: fn()) {
@@ -213,26 +216,6 @@ test "a full disk leaves no false marks, and the status comes back" with scenari
   })
 }
 
-table ProofFile | path: Str {
-  first         | "a.v"
-  second        | "b.v"
-}
-
-// A drawn save. Each test chooses what a file can hold, and what happens before the next save.
-data Save<Content> { file: ProofFile, content: Content }
-type UpToSix<T> = List<T> where it.size <= 6
-
-// Saves the content's text, or removes the file if it has none. `files` is the test's own record of
-// what each file holds.
-fn Save.apply<Content: Copy + Owned>(self, edit files: [Content], text_of: fn(Content) -> Text?) {
-  files[Int(@file)] = @content
-  if text_of(@content) is some(text) {
-    write_file(@file.path, text)
-  } else {
-    remove_tree("./{@file.path}")
-  }
-}
-
 table Line   | text: Str {
   define_one | "Let x = 1."
   define_two | "Let x = 2."
@@ -384,61 +367,6 @@ test "a hung checker gets SIGTERM, and SIGKILL a second later" with scenarios {
     _ = tasks.sleep(300ms)
     expect Exec.signals.has(:kill)
   })
-}
-
-// A checker that takes its time and ignores cancels. It adds a line to the file `requests` for each
-// check and undo, and one to `stacks` for each stack that it comes to hold, before it answers.
-fn recording_checker() {
-  var stack = List<Text>(), lines = streams.LineReader.new(system.no_limit)
-  while lines.next(() => io.read_stdin_chunk()) {
-    var verdict = Verdict.ok
-    id = match protocol.parse_message(lines.line()) else panic("it's sent only requests") {
-      :check(check) => {
-        io.append_lines("requests", "check {check.text}\n")
-        _ = tasks.sleep(300ms)
-        if check.text == "wrong." { verdict = :rejected("no") } else { stack.push(check.text) }
-        check.id
-      }
-      :undo(undo) => {
-        io.append_lines("requests", "undo {undo.keep}\n")
-        stack.truncate(undo.keep)
-        undo.id
-      }
-      :cancel(_) => continue
-    }
-
-    io.append_lines("stacks", "{stack.join(" ")}\n")
-    io.write_stdout(protocol.answer_line(Answer { id, verdict }))
-  }
-}
-
-fn start_with_recorder() { _ = start_command("watch --checker recorder a.v b.v") }
-
-table Step | text: Str {
-  one      | "one."
-  two      | "two."
-  wrong    | "wrong."
-}
-
-type Steps = List<Step> where it.size <= 3
-data Version { steps: Steps, is_unfinished: Bool = false }
-type Ticks = Int where 1 <= it <= 8
-
-fn Version.source(self) -> Text {
-  @steps.map(step => step.text).join("\n") + if @is_unfinished { " (* to do" } else { "" }
-}
-
-// The statements up to the first file that's missing or unfinished, and whether there's no such
-// file.
-fn known_steps(files: [Version?]) -> (List<Step>, Bool) {
-  var steps = List<Step>()
-  for file in files {
-    version = file else return (steps, false)
-    steps += version.steps
-    if version.is_unfinished { return (steps, false) }
-  }
-
-  (steps, true)
 }
 
 test "at every moment, what the status marks is a stack that the checker has held" (
@@ -1393,34 +1321,6 @@ test "a slow save of a later file holds up a rewind for a second at most" with s
       () => expect_rewind_after(process, time, 1),
     )
   })
-}
-
-// A checker that finishes only `one.`, and works on anything else until it's canceled. It adds the
-// time of each undo and cancel to the file `rewinds`, and keeps its open check in `working_on`.
-fn timing_checker() {
-  var lines = streams.LineReader.new(system.no_limit)
-  while lines.next(() => io.read_stdin_chunk()) {
-    message = protocol.parse_message(lines.line()) else panic("it's sent only requests")
-    if message is not :check(_) { io.append_lines("rewinds", "{Clock.now().ms()}\n") }
-    answer = match message {
-      :check(check) if check.text != "one." => {
-        io.save("working_on", "{check.text} {check.id}")
-        continue
-      }
-      :check(check) => Answer { id: check.id, verdict: :ok }
-      :undo(undo) => Answer { id: undo.id, verdict: :ok }
-      :cancel(cancel) => Answer { id: cancel.id, verdict: :canceled }
-    }
-
-    io.remove("working_on")
-    io.write_stdout(protocol.answer_line(answer))
-  }
-}
-
-// Waits until the timing checker is working on `two.`, the second of two statements.
-fn start_with_timer(options: Str) {
-  _ = start_command("watch --checker timer {options} a.v b.v")
-  expect_after(300ms, ["checked: 1 of 2"])
 }
 
 // The pauses are on each side of a delay of 500 ms, and of the 50 ms that a save takes to settle.
