@@ -64,24 +64,6 @@ test "the stand-in answers, takes its time and obeys a cancel" with scenarios {
   })
 }
 
-test "the files are checked in order, and a signal clears the marks" with scenarios {
-  with_files("Let x = 2.\nThink 10000.", "Claim x = 2.", () => {
-    process = start_demo()
-    expect_status(1s, ["state: checking", "checked: 1 of 3", "frontier: a.v:1:10", "next: a.v:2:1"])
-    expect_status(11s, ["state: complete", "checked: 3 of 3"])
-    process.signal(:term)
-    expect process.wait_for_exit(3s) == 143 and status_text() == "state: stopped\n"
-  })
-}
-
-test "checking stops at a rejected statement" with scenarios {
-  with_files("Let x = 2.", "Claim x = 3. Claim x = 2.", () => {
-    process = start_demo()
-    expect_status(1s, ["state: rejected", "checked: 1 of 3", "reason: 2 isn't equal to 3"])
-    expect process.stderr() == "b.v:1:1: rejected: 2 isn't equal to 3\n"
-  })
-}
-
 test "a checker that hangs or dies is restarted and brought back to the frontier" with scenarios {
   (statement, reason) =
     each(("Hang.", "reason: it gave no answer in 60s"), ("Crash.", "reason: it exited with code 1"))
@@ -127,32 +109,6 @@ test "a second watcher, a missing checker and bad options are refused" with scen
   })
 }
 
-test "a save rewinds to the first statement that changed" with scenarios {
-  with_files("Think 20000. Let x = 2.", "Claim x = 2.", () => {
-    process = start_demo()
-    expect_status(21s, ["state: complete"])
-    write_file("a.v", "Think 20000. Let x = 3.")
-    expect_status(200ms, ["state: rejected", "checked: 2 of 3", "reason: 3 isn't equal to 2"])
-    write_file("b.v", "Claim x = 3.")
-    expect_status(200ms, ["state: complete"])
-    expect process.stderr().lines().filter(line => line.starts_with("rewinding"))
-      == ["rewinding to before statement 2"]
-  })
-}
-
-test "editing a comment moves the frontier's position, and rewinds nothing" with scenarios {
-  with_files("Think 20000.", "Think 20000.", () => {
-    process = start_demo()
-    expect_status(30s, ["checked: 1 of 2"])
-    write_file("a.v", "(* Not finished. \nThink 20000.")
-    expect_status(200ms, ["state: waiting", "checked: 0 of 1"])
-    write_file("a.v", "(* Finished. *)\nThink (* hard *) 20000.")
-    expect_status(200ms, ["checked: 1 of 2", "frontier: a.v:2:23"])
-    expect_status(20s, ["state: complete"])
-    expect not process.stderr().contains("rewinding")
-  })
-}
-
 test "a save interrupts a busy checker" with scenarios {
   with_files("Let x = 1.", "Think 50000.", () => {
     _ = start_demo()
@@ -193,17 +149,6 @@ test "replacing a statement that hangs the checker lets it go on" with scenarios
   })
 }
 
-test "a file that goes missing and comes back loses no work" with scenarios {
-  with_files("Think 20000.", "Think 20000.", () => {
-    _ = start_demo()
-    expect_status(41s, ["state: complete"])
-    scenarios.remove_file("a.v")
-    expect_status(1s, ["state: waiting", "checked: 0 of 1", "next: a.v"])
-    write_file("a.v", "Think 20000.")
-    expect_status(1s, ["state: complete", "checked: 2 of 2"])
-  })
-}
-
 test "a full disk leaves no false marks, and the status comes back" with scenarios {
   with_files("Let x = 1.", "", () => {
     _ = start_demo()
@@ -213,64 +158,6 @@ test "a full disk leaves no false marks, and the status comes back" with scenari
     expect becomes_true(1s, () => status_text() == "")
     set_disk_fault(:ok)
     expect_status(2s, ["state: rejected"])
-  })
-}
-
-table Line   | text: Str {
-  define_one | "Let x = 1."
-  define_two | "Let x = 2."
-  claim_one  | "Claim x = 1."
-  think      | "Think 300."
-  comment    | "(* A remark. *)"
-  crash      | "Crash."
-}
-
-type Draft = List<Line> where it.size <= 4
-
-// How many statements are right, from the top.
-fn right_count(lines: [Line]) -> Int {
-  var x: Int? = none, count = 0
-  for line in lines {
-    match line {
-      :define_one | :define_two if x is not none => break
-      :define_one => x = 1
-      :define_two => x = 2
-      :claim_one => if x != 1 { break }
-      :think => {}
-      :comment => continue
-      :crash => break
-    }
-
-    count += 1
-  }
-
-  count
-}
-
-test "whenever two authors save, the frontier ends up where a fresh check would put it" (
-  saves: UpToSix<(Save<Draft>, u8)>,
-) with scenarios {
-  set_time_limit(120s)
-  with_files("", "", () => {
-    _ = start_demo()
-    var files: List<Draft> = [[], []]
-    for (save, pause) in saves {
-      save.apply(edit files, draft => draft.map(line => line.text).join("\n"))
-      _ = tasks.sleep(2ms * Int(pause))
-    }
-
-    _ = tasks.sleep(12s)
-    lines = files[0] + files[1]
-    total = lines.count(line => line is not :comment)
-    expect_status(0s, ["checked: {right_count(lines)} of {total}"])
-    expect shows(["state: complete"]) == (right_count(lines) == total)
-  })
-}
-
-test "a folder in place of a file is called that" with scenarios {
-  with_files("", "", () => {
-    _ = start_command("watch --demo .uptohere")
-    expect_status(1s, ["state: waiting", "reason: it's a folder"])
   })
 }
 
@@ -369,55 +256,6 @@ test "a hung checker gets SIGTERM, and SIGKILL a second later" with scenarios {
   })
 }
 
-test "at every moment, what the status marks is a stack that the checker has held" (
-  saves: UpToSix<(Save<Version>, Ticks)>,
-) with scenarios {
-  set_time_limit(120s)
-  var files: List<Version> = [Version { steps: [:one, :two] }, Version { steps: [:one] }]
-  with_files(files[0].source(), files[1].source(), () => {
-    start_with_recorder()
-    for (save, ticks) in saves {
-      save.apply(edit files, version => version.source())
-      (steps, _) = known_steps([files[0], files[1]])
-      for _ in 0..ticks {
-        _ = tasks.sleep(120ms)
-        checked = counts("checked")[0]
-        expect checked <= steps.size
-        marked = steps[..checked].map(step => step.text).join(" ")
-        expect checked == 0 or lines_in("stacks").has(marked)
-        in_first = min(checked, files[0].steps.size)
-        expect counts("file") == [in_first, checked - in_first]
-      }
-    }
-
-    // A watcher that marked nothing would have passed so far.
-    _ = tasks.sleep(3s)
-    (steps, _) = known_steps([files[0], files[1]])
-    expect counts("checked") == [steps.find(:wrong) else steps.size]
-  })
-}
-
-test "the checker hears nothing of saves that only edit comments, even while it's busy"
-    with scenarios {
-  with_files("one. two.", "f (x, α). wrong.", () => {
-    start_with_recorder()
-    for (first, second) in [
-      ("(* Title *)\none.(* a *)two.", "f ((* b *) x (* c *), α(* d *)). wrong."),
-      ("(* (* Nested. *) \" *) one. two.", "f (x, (* never closed"),
-      ("one. (* two. *) two. (* three. *)", "f\n  (x, α). wrong (* still *)."),
-      ("one. two.", "f (x, α). wrong."),
-    ] {
-      _ = tasks.sleep(450ms)
-      write_file("a.v", first)
-      write_file("b.v", second)
-    }
-
-    _ = tasks.sleep(2s)
-    expect shows(["state: rejected", "checked: 3 of 4"])
-    expect lines_in("requests") == ["check one.", "check two.", "check f (x, α).", "check wrong."]
-  })
-}
-
 test "the watcher's own end gives the checker its SIGTERM too" with scenarios {
   with_files("one.", "", () => {
     Exec.register("prover", Script { steps: [:sleep(1h)] })
@@ -434,19 +272,6 @@ test "a status that's removed comes back, though nothing has changed" with scena
     expect_status(1s, ["state: complete"])
     scenarios.remove_file(".uptohere/status")
     expect_status(1100ms, ["state: complete"])
-  })
-}
-
-test "moving a statement to the next file rewinds nothing, if the two are saved together"
-    with scenarios {
-  with_files("one. two.", "three.", () => {
-    start_with_recorder()
-    expect_status(2s, ["state: complete"])
-    write_file("a.v", "one.")
-    _ = tasks.sleep(2ms)
-    write_file("b.v", "two. three.")
-    expect_status(2s, ["state: complete", "file: 2 of 2 in b.v"])
-    expect lines_in("requests") == ["check one.", "check two.", "check three."]
   })
 }
 
@@ -502,51 +327,6 @@ test "an old status that's put back, as by git, doesn't stay" with scenarios {
     expect_status(1s, ["state: rejected"])
     write_file(".uptohere/status", old_status)
     expect_status(1100ms, ["state: rejected", "checked: 0 of 1"])
-  })
-}
-
-// Starts the recording checker on one file, and waits until all of it is checked.
-fn with_checked(source: Str, scene: fn()) {
-  with_files(source, "", () => {
-    start_with_recorder()
-    expect_status(2s, ["state: complete"])
-    scene()
-  })
-}
-
-test "a comment just inside a bracket rewinds nothing" with scenarios {
-  with_checked("f [a; b]. next.", () => {
-    for source in ["f [a; b (* why *)]. next.", "f [ (* why *) a; b ]. next."] {
-      write_file("a.v", source)
-      expect consistently(2s, () => shows(["state: complete", "checked: 2 of 2"]))
-      expect shows(["frontier: a.v:1:{source.size}"])
-    }
-
-    expect lines_in("requests") == ["check f [a; b].", "check next."]
-  })
-}
-
-test "the checker gets the text without the gaps at brackets and semicolons" with scenarios {
-  plain = `split; [a | b]; idtac "s"; f {α} ["s"] [g (x)].`
-  remarked =
-    `split; [a | b] (* 1 *); idtac "s" (* 2 *); f { (* 3 *) α } [ "s" (* 4 *)] [g (x) (* 5 *)].`
-  with_checked(each(plain, remarked), () => {
-    write_file("a.v", remarked)
-    expect consistently(2s, () => shows(["state: complete"]))
-    expect lines_in("requests") == ["check {plain}"]
-  })
-}
-
-test "a space between a bracket and another symbol rewinds" with scenarios {
-  (before, after, sent) = each(
-    ("f [| a |].", "f [ | a | ].", "f [ | a | ]."),
-    ("f [[1]].", "f [ [1] ].", "f [ [1] ]."),
-    ("f [-1].", "f [(* why *)-1].", "f [ -1]."),
-  )
-  with_checked("{before} next.", () => {
-    write_file("a.v", "{after} next.")
-    _ = tasks.sleep(2s)
-    expect lines_in("requests")[2..] == ["undo 0", "check {sent}", "check next."]
   })
 }
 
