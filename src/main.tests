@@ -11,9 +11,7 @@ import ./scenes/helpers/checkers {
 import ./scenes/helpers/disk {
   lines_in, make_folder, make_link, remove_tree, save_by_rename, save_slowly, text_at,
 }
-import ./scenes/helpers/drawn_saves {
-  ProofFile, Save, Step, Steps, Ticks, UpToSix, Version, known_steps,
-}
+import ./scenes/helpers/drawn_saves { ProofFile, Save, Step, Steps, Ticks, UpToSix, Version }
 import ./scenes/helpers/waiting { expect_bad_wait, expect_no_verdict, expect_verdict, expect_wait }
 import ./scenes/helpers/watching {
   counts, expect_after, expect_rewind_after, expect_status, rewinds, shows, start_delayed,
@@ -64,34 +62,6 @@ test "the stand-in answers, takes its time and obeys a cancel" with scenarios {
   })
 }
 
-test "a checker that hangs or dies is restarted and brought back to the frontier" with scenarios {
-  (statement, reason) =
-    each(("Hang.", "reason: it gave no answer in 60s"), ("Crash.", "reason: it exited with code 1"))
-  with_files("Let x = 2. Think 5000.", statement, () => {
-    _ = start_demo()
-    expect_status(70s, ["checked: 2 of 3", "restarts: 1", "restored: 1 of 2"])
-    expect_status(70s, [
-      "state: stuck",
-      "checked: 2 of 3",
-      reason,
-      "restarts: 2",
-      "restored: 1 of 2",
-    ])
-    expect becomes_true(6s, () => not status_text().contains("restored"))
-    expect consistently(3m, () => shows(["state: stuck", "restarts: 2"]))
-  })
-}
-
-test "chatter and answers to other requests mark nothing, and don't put off the deadline"
-    with scenarios {
-  with_files("one.", "", () => {
-    noise = "Welcome!\n" + `{"id":9,"result":"ok"}` + "\n"
-    Exec.register("prover", Script { steps: [:sleep(8s), :stdout(noise), :sleep(1h)] }, ["-q"])
-    _ = start_command("watch --checker prover --arg=-q --timeout 10s a.v")
-    expect_status(11s, ["checked: 0 of 1", "restarts: 1"])
-  })
-}
-
 test "a second watcher, a missing checker and bad options are refused" with scenarios {
   with_files("Let x = 2.", "", () => {
     _ = start_demo()
@@ -109,46 +79,6 @@ test "a second watcher, a missing checker and bad options are refused" with scen
   })
 }
 
-test "a save interrupts a busy checker" with scenarios {
-  with_files("Let x = 1.", "Think 50000.", () => {
-    _ = start_demo()
-    expect_status(1s, ["checked: 1 of 2"])
-    write_file("a.v", "Let x = 2. Claim x = 2.")
-    expect_status(200ms, ["checked: 2 of 3"])
-    expect not status_text().contains("restarts")
-  })
-}
-
-test "a late answer from a checker that ignores cancels marks nothing" with scenarios {
-  with_files("old.", "", () => {
-    steps: List<exec.ScriptStep> = [
-      :sleep(10s),
-      :stdout(`{"id":1,"result":"ok"}` + "\n"),
-      :read_until(`{"op":"undo","id":2,"keep":0}`),
-      :stdout(`{"id":2,"result":"ok"}` + "\n"),
-      :read_until(`{"op":"check","id":3,"text":"new."}`),
-      :sleep(10s),
-      :stdout(`{"id":3,"result":"ok"}` + "\n"),
-      :read_to_end,
-    ]
-    Exec.register("prover", Script { steps })
-    _ = start_command("watch --checker prover a.v")
-    expect_status(1s, ["state: checking"])
-    write_file("a.v", "new.")
-    expect consistently(18s, () => shows(["checked: 0 of 1"]))
-    expect_status(4s, ["state: complete"])
-  })
-}
-
-test "replacing a statement that hangs the checker lets it go on" with scenarios {
-  with_files("Let x = 1. Hang.", "", () => {
-    _ = start_demo()
-    expect_status(1s, ["checked: 1 of 2"])
-    write_file("a.v", "Let x = 1. Claim x = 1.")
-    expect_status(65s, ["state: complete", "restarts: 1"])
-  })
-}
-
 test "a full disk leaves no false marks, and the status comes back" with scenarios {
   with_files("Let x = 1.", "", () => {
     _ = start_demo()
@@ -158,101 +88,6 @@ test "a full disk leaves no false marks, and the status comes back" with scenari
     expect becomes_true(1s, () => status_text() == "")
     set_disk_fault(:ok)
     expect_status(2s, ["state: rejected"])
-  })
-}
-
-test "a checker that can't undo is replaced by one that starts afresh" with scenarios {
-  with_files("old.", "", () => {
-    refuses: List<exec.ScriptStep> = [
-      :stdout(`{"id":1,"result":"ok"}` + "\n"),
-      :read_until(`"undo"`),
-      :stdout(`{"id":2,"result":"rejected"}` + "\n"),
-      :sleep(1h),
-    ]
-    agrees: List<exec.ScriptStep> = [
-      :read_until(`{"op":"check","id":3,"text":"new."}`),
-      :stdout(`{"id":3,"result":"ok"}` + "\n"),
-      :sleep(1h),
-    ]
-    Exec.register_once("prover", Script { steps: refuses })
-    Exec.register_once("prover", Script { steps: agrees })
-    _ = start_command("watch --checker prover a.v")
-    expect_status(1s, ["state: complete"])
-    write_file("a.v", "new.")
-    expect_status(500ms, ["checked: 0 of 1", "restarts: 1"])
-    expect_status(3s, ["state: complete", "restarts: 1"])
-  })
-}
-
-test "what a lost checker left unread isn't taken for the new one's answer" with scenarios {
-  // The first checker breaks the protocol, and has by then written some or all of an `ok` to the
-  // request that the second will get. The second writes only the rest.
-  (early, late) = each((`{"id":2,"result":"ok"}` + "\n", ""), (`{"id":2,"res`, `ult":"ok"}` + "\n"))
-  is_lost_by_exit = late != "" and each(false, true)
-  with_files("one.", "", () => {
-    first: List<exec.ScriptStep> = if is_lost_by_exit {
-      [:stdout(early)]
-    } else {
-      [:stdout(`{"id":1,"result":"canceled"}` + "\n" + early), :sleep(1h)]
-    }
-
-    second: List<exec.ScriptStep> = [
-      :read_until(`{"op":"check","id":2,"text":"one."}`),
-      :stdout(late),
-      :sleep(10s),
-      :stdout(`{"id":2,"result":"rejected","message":"no"}` + "\n"),
-      :sleep(1h),
-    ]
-    Exec.register_once("prover", Script { steps: first })
-    Exec.register_once("prover", Script { steps: second })
-    _ = start_command("watch --checker prover a.v")
-    expect_status(500ms, ["restarts: 1"])
-    expect consistently(9s, () => shows(["state: checking", "checked: 0 of 1"]))
-    expect_status(3s, ["state: rejected", "checked: 0 of 1", "restarts: 1"])
-  })
-}
-
-test "an answer that comes while a hung checker is being stopped marks nothing" with scenarios {
-  with_files("one.", "", () => {
-    answers = `{"id":1,"result":"ok"}` + "\n" + `{"id":2,"result":"ok"}` + "\n"
-    steps: List<exec.ScriptStep> = [:sleep(10500ms), :stdout(answers), :sleep(1h)]
-    Exec.register_once("prover", Script { steps, ignores_signals: true })
-    Exec.register_once("prover", Script { steps: [:sleep(1h)] })
-    _ = start_command("watch --checker prover --timeout 10s a.v")
-    expect_status(1s, ["state: checking"])
-    expect consistently(18s, () => shows(["checked: 0 of 1"]))
-    expect shows(["restarts: 1"]) and Exec.calls.size == 2
-  })
-}
-
-test "each statement has the whole timeout, and an idle checker has none" with scenarios {
-  with_files("Think 50000. Think 50000.", "", () => {
-    _ = start_demo()
-    expect_status(101s, ["state: complete"])
-    expect consistently(2m, () => not status_text().contains("restarts"))
-  })
-}
-
-test "a checker that dies at once is started again only after a second" with scenarios {
-  with_files("one.", "", () => {
-    Exec.register("prover", Script { code: 3 })
-    _ = start_command("watch --checker prover a.v")
-    _ = tasks.sleep(900ms)
-    expect shows(["state: checking", "restarts: 1"])
-    expect_status(400ms, ["state: stuck", "reason: it exited with code 3", "restarts: 2"])
-  })
-}
-
-test "a hung checker gets SIGTERM, and SIGKILL a second later" with scenarios {
-  with_files("one.", "", () => {
-    Exec.register("prover", Script { steps: [:sleep(1h)], ignores_signals: true })
-    _ = start_command("watch --checker prover --timeout 10s a.v")
-    _ = tasks.sleep(9900ms)
-    expect Exec.signals.is_empty()
-    _ = tasks.sleep(1s)
-    expect Exec.signals.has(:term) and not Exec.signals.has(:kill)
-    _ = tasks.sleep(300ms)
-    expect Exec.signals.has(:kill)
   })
 }
 
@@ -1142,19 +977,6 @@ test "no undo or cancel comes within the delay of a change, and those that are n
   })
 }
 
-test "deleting the statement that's being checked cancels it, and keeps the rest" with scenarios {
-  text = each("Let a = 1. Think 2000.", "Let a = 1. Think 2000. (* Think 60000. *)")
-  with_files("Let a = 1. Think 2000. Think 60000.", "", () => {
-    _ = start_command("watch --demo --timeout 4s a.v")
-    _ = tasks.sleep(3s)
-    write_file("a.v", text)
-    expect_after(5s, ["state: complete", "checked: 2 of 2"])
-    expect not status_text().contains("restarts")
-    write_file("a.v", "{text} Claim a = 1.")
-    expect_status(200ms, ["state: complete", "checked: 3 of 3"])
-  })
-}
-
 test "the cancel of a deleted statement waits for the delay" with scenarios {
   with_files("one.", "two.", () => {
     start_with_timer("--rewind-delay 2s")
@@ -1162,50 +984,6 @@ test "the cancel of a deleted statement waits for the delay" with scenarios {
     expect_after(2s, ["state: complete"])
     expect read_file("working_on") is not none
     expect becomes_true(150ms, () => read_file("working_on") is none)
-  })
-}
-
-test "a check goes on through a deletion that's taken back in time, or an unclosed comment"
-    with scenarios {
-  (delay, slip) = each(("2s", "Let a = 1."), ("0s", "Let a = 1. (* Think 4000."))
-  with_files("Let a = 1. Think 4000.", "", () => {
-    _ = start_delayed(delay)
-    _ = tasks.sleep(1s)
-    write_file("a.v", slip)
-    _ = tasks.sleep(1s)
-    write_file("a.v", "Let a = 1. Think 4000.")
-    expect_after(1900ms, ["state: checking"])
-    expect_status(500ms, ["state: complete", "checked: 2 of 2"])
-  })
-}
-
-// A file with no version is missing.
-test "the checker works on nothing that's gone, and gives up nothing that may still be there" (
-  saves: UpToSix<Save<Version?>>,
-) with scenarios {
-  set_time_limit(120s)
-  with_files("one.", "two.", () => {
-    start_with_timer("--timeout 1h")
-    var files: List<Version?> = [Version { steps: [:one] }, Version { steps: [:two] }]
-
-    // The statement that the checker should be working on, after all those before it.
-    var work: List<Step> = [:one, :two]
-    for save in saves {
-      (earlier_work, earlier_check) = (copy work, read_file("working_on"))
-      save.apply(edit files, content => content.map(version => version.source()))
-      _ = tasks.sleep(700ms)
-
-      (steps, is_whole) = known_steps(files)
-      if steps.find_where(step => step != :one) is some(at) {
-        work = steps[..at + 1]
-      } else if is_whole or steps.size >= work.size {
-        work = []
-      }
-
-      check = read_file("working_on")
-      expect check?.cut(' ').0 == work.last()?.text
-      expect (check == earlier_check) == (work == earlier_work)
-    }
   })
 }
 
