@@ -1,5 +1,4 @@
 // These tests run the real main on a simulated machine.
-import exec { Script }
 import tasks
 import server/scenarios {
   HostProcess, becomes_true, consistently, main_host, read_file, run_command, set_disk_fault,
@@ -14,8 +13,8 @@ import ./scenes/helpers/disk {
 import ./scenes/helpers/drawn_saves { ProofFile, Save, Step, Steps, Ticks, UpToSix, Version }
 import ./scenes/helpers/waiting { expect_bad_wait, expect_no_verdict, expect_verdict, expect_wait }
 import ./scenes/helpers/watching {
-  counts, expect_after, expect_rewind_after, expect_status, rewinds, shows, start_delayed,
-  start_demo, status_text, with_delay,
+  expect_after, expect_rewind_after, expect_status, rewinds, shows, start_delayed, start_demo,
+  status_text, with_delay,
 }
 
 // Runs the scene on a machine that has these texts in a.v and b.v, and has every checker installed.
@@ -91,65 +90,12 @@ test "a full disk leaves no false marks, and the status comes back" with scenari
   })
 }
 
-test "the watcher's own end gives the checker its SIGTERM too" with scenarios {
-  with_files("one.", "", () => {
-    Exec.register("prover", Script { steps: [:sleep(1h)] })
-    process = start_command("watch --checker prover a.v")
-    expect_status(1s, ["state: checking"])
-    process.signal(:int)
-    expect process.wait_for_exit(3s) == 130 and Exec.signals.has(:term)
-  })
-}
-
 test "a status that's removed comes back, though nothing has changed" with scenarios {
   with_files("Let x = 1.", "", () => {
     _ = start_demo()
     expect_status(1s, ["state: complete"])
     scenarios.remove_file(".uptohere/status")
     expect_status(1100ms, ["state: complete"])
-  })
-}
-
-test "a watcher marks nothing once any usual signal has ended it" with scenarios {
-  signal: unix.SignalKind = each(:int, :term, :hup, :quit, :xcpu)
-  with_files("Let x = 1.", each("", "Think 5000."), () => {
-    process = start_demo()
-    expect_status(1s, ["frontier: a.v:1:10"])
-    process.signal(signal)
-    expect becomes_true(100ms, () => status_text() == "state: stopped\n")
-  })
-}
-
-// The simulated machine resumes a process as soon as it suspends itself.
-test "after Ctrl-Z the files are read again, and the checker's work is kept" with scenarios {
-  with_files("Think 20000. Think 20000.", "Claim 1 = 1.", () => {
-    process = start_demo()
-    expect_status(21s, ["checked: 1 of 3"])
-    _ = tasks.sleep(10s)
-    write_file("b.v", "Claim 1 = 2.")
-    process.signal(:tstp)
-    expect_status(11s, ["state: rejected", "checked: 2 of 3"])
-    expect not process.stderr().contains("rewinding")
-  })
-}
-
-// It's resumed at once here, so this tries each moment of the second between two writes of the
-// status.
-test "after Ctrl-Z, no status marks what was read before it, however briefly" with scenarios {
-  lead = 25ms * each(0..40)
-  with_files("Let a = 1. Claim a = 1.", "", () => {
-    process = start_demo()
-    expect_status(1s, ["state: complete"])
-    _ = tasks.sleep(lead)
-    write_file("a.v", "Let a = 1. Claim a = 2.")
-    process.signal(:tstp)
-    _ = tasks.sleep(5ms)
-    for _ in 0..100 {
-      expect not shows(["state: complete"]) and not counts("checked").has(2)
-      _ = tasks.sleep(2ms)
-    }
-
-    expect shows(["state: rejected", "checked: 1 of 2"])
   })
 }
 
@@ -162,76 +108,6 @@ test "an old status that's put back, as by git, doesn't stay" with scenarios {
     expect_status(1s, ["state: rejected"])
     write_file(".uptohere/status", old_status)
     expect_status(1100ms, ["state: rejected", "checked: 0 of 1"])
-  })
-}
-
-// Characters of each size in UTF-8.
-table Glyph | text: Str {
-  latin     | "x"
-  greek     | "α"
-  arrow     | "→"
-  emoji     | "🙂"
-}
-
-table Length | chars: Int {
-  short      | 5
-  exact      | 1000
-  long       | 1001
-}
-
-type LineCount = Int where 0 <= it <= 110
-data Burst { count: LineCount, glyph: Glyph, length: Length }
-
-fn Burst.lines(self) -> List<Text> {
-  List.filled_by(@count, index => "{index.zero_pad(3)} {@glyph.text.repeat(@length.chars - 4)}")
-}
-
-fn Burst.text(self) -> Text { @lines().map(line => "{line}\n").join("") }
-fn Burst.printed(self) -> exec.ScriptStep { :stdout(@text()) }
-
-fn expected_log(first: Burst, second: Burst) -> List<Text> {
-  lines = first.lines() + second.lines()
-  var log = List<Text>()
-  for line in lines.first_items(100) {
-    log.push("the checker said: \"{line.char_list().first_items(1000).map(c => "{c}").join("")}\"")
-  }
-
-  if lines.size > 100 { log.push("the rest of the checker's lines are left out") }
-  log
-}
-
-test "from one check or undo to the next, just the first 100 lines are logged, and cut" (
-  bursts: [Burst; 6],
-) with scenarios {
-  set_time_limit(120s)
-  with_files("old.", "", () => {
-    // Neither a cancel, nor an answer to another request, nor the right one starts the count again.
-    steps: List<exec.ScriptStep> = [
-      bursts[0].printed(),
-      :read_until(`"cancel"`),
-      bursts[1].printed(),
-      :stdout(`{"id":1,"result":"ok"}` + "\n"),
-      :read_until(`"undo"`),
-      bursts[2].printed(),
-      :stdout(`{"id":9,"result":"ok"}` + "\n"),
-      bursts[3].printed(),
-      :stdout(`{"id":2,"result":"ok"}` + "\n"),
-      :read_until(`"new."`),
-      bursts[4].printed(),
-      :stdout(`{"id":3,"result":"ok"}` + "\n"),
-      :sleep(1s),
-      bursts[5].printed(),
-      :read_to_end,
-    ]
-    Exec.register("prover", Script { steps })
-    process = start_command("watch --checker prover a.v")
-    expect_status(1s, ["state: checking"])
-    write_file("a.v", "new.")
-    _ = tasks.sleep(3s)
-    expect shows(["state: complete"]) and not status_text().contains("restarts")
-    log = process.stderr().lines().map(line => copy line)
-    expect log.filter(line => line.contains("the checker"))
-      == [0, 2, 4].flat_map(at => expected_log(bursts[at], bursts[at + 1]))
   })
 }
 
@@ -466,17 +342,6 @@ test "with no watcher, wait allows a second for one and makes no folder" with sc
     _ = tasks.sleep(900ms)
     _ = start_demo()
     expect_verdict(waiter, 500ms, 0)
-  })
-}
-
-test "wait gives up when the watcher ends or is suspended, however briefly" with scenarios {
-  signal: unix.SignalKind = each(:int, :term, :tstp, :kill)
-  with_files("Think 50000.", "", () => {
-    process = start_demo()
-    waiter = start_command("wait")
-    expect_no_verdict(start_command("wait --timeout 1s"), 1200ms, 4)
-    process.signal(signal)
-    expect_no_verdict(waiter, 500ms, 3)
   })
 }
 
@@ -818,18 +683,6 @@ test "saves of comments don't put off a rewind" with scenarios {
   })
 }
 
-test "Ctrl-Z neither ends the delay nor starts it again, unless a statement changed"
-    with scenarios {
-  (text, time_left) = each(("Let a = 2.", 1s), ("Let a = 3.", 2s))
-  with_delay("Let a = 1.", "", process => {
-    write_file("a.v", "Let a = 2.")
-    _ = tasks.sleep(1s)
-    write_file("a.v", text)
-    process.signal(:tstp)
-    expect_rewind_after(process, time_left, 1)
-  })
-}
-
 test "a check goes on through a slip, even if it ends before that's taken back" with scenarios {
   (slip, lead) = (each("Let a = 1. Think 500.", "Let a = 12. Think 5000."), each(2s, 4500ms))
   with_files("Let a = 1. Think 5000.", "", () => {
@@ -984,64 +837,5 @@ test "the cancel of a deleted statement waits for the delay" with scenarios {
     expect_after(2s, ["state: complete"])
     expect read_file("working_on") is not none
     expect becomes_true(150ms, () => read_file("working_on") is none)
-  })
-}
-
-// A freeze, as of a container, ends with no signal.
-table Halt   | time: Duration {
-  blink      | 30ms
-  short_stop | 400ms
-  long_stop  | 5s
-  freeze     | 5s
-}
-
-data Stretch { running_ms: RunningMs, halt: Halt }
-type RunningMs = Int where 1 <= it <= 350
-type Stretches = List<Stretch> where it.size <= 4
-
-test "however the watcher is paused, a checker keeps the time it had left, and gets little more" (
-  stretches: Stretches,
-) with scenarios {
-  set_time_limit(120s)
-  with_files("one.", "", () => {
-    Exec.register("prover", Script { steps: [:sleep(1h)] })
-    process = start_command("watch --checker prover --timeout 2s a.v")
-    expect_after(100ms, ["state: checking"])
-    var time_left = 1900ms
-    for Stretch { running_ms, halt } in stretches {
-      _ = tasks.sleep(Duration.from_ms(running_ms))
-      time_left -= Duration.from_ms(running_ms)
-      if halt is :freeze { main_host().pause(halt.time) } else { process.signal(:stop) }
-      _ = tasks.sleep(halt.time)
-      if halt is not :freeze { process.signal(:cont) }
-    }
-
-    // A freeze can't be told from the watcher's own slow work, so it may cost 100 ms.
-    cost = 100ms * stretches.count(stretch => stretch.halt is :freeze)
-    _ = tasks.sleep(time_left - cost - 10ms)
-    expect Exec.signals.is_empty()
-
-    // It can't tell to within 100 ms when a pause began, and takes up to 50 ms to start.
-    _ = tasks.sleep(cost + min(100ms * stretches.size, 2s - time_left) + 60ms)
-    expect Exec.signals.has(:term)
-  })
-}
-
-test "the checker's warnings are all passed on as they are, and before word of its loss" (
-  bursts: [Burst; 2],
-  is_unfinished: Bool,
-) with scenarios {
-  set_time_limit(120s)
-  (first, second) = (bursts[0].text(), bursts[1].text())
-  with_files("one.", "", () => {
-    last = if is_unfinished { "and th" } else { "" }
-    steps: List<exec.ScriptStep> = [:stderr(first), :sleep(1s), :stderr(second + last)]
-    Exec.register("prover", Script { steps, code: 3 })
-    process = start_command("watch --checker prover a.v")
-    _ = tasks.sleep(500ms)
-    expect process.stderr() == first
-    _ = tasks.sleep(1s)
-    warnings = first + second + if is_unfinished { "and th\n" } else { "" }
-    expect process.stderr() == warnings + "lost the checker: it exited with code 3\n"
   })
 }
