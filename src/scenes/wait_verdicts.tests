@@ -1,21 +1,12 @@
 // `wait` gives the verdict on every save from before it asked, and changes nothing by asking.
-import io
 import tasks
-import server/scenarios { HostProcess, consistently, main_host, start_command, write_file }
+import server/scenarios { HostProcess, consistently, start_command, write_file }
 import /src/main { with_files }
 import ./helpers/checkers { start_with_recorder }
-import ./helpers/disk { lines_in, save_by_rename, save_slowly }
+import ./helpers/disk { lines_in, save_by_rename, save_in_place, save_slowly }
 import ./helpers/drawn_saves { ProofFile, Save, Step, Ticks, Version }
 import ./helpers/waiting { expect_verdict, expect_wait }
 import ./helpers/watching { expect_status, start_demo, status_text }
-
-fn save_in_place(path: Path, text: Str) {
-  main_host().run_function(() => {
-    writer = io.open_to_write(path)
-    writer.resize(0)
-    writer.add(text)
-  })
-}
 
 test "wait gives the verdict on what was saved just before it" with scenarios {
   is_in_place = each(false, true)

@@ -19,6 +19,14 @@ pub fn make_link(target: Path, at: Path) {
 
 pub fn remove_tree(path: Path) { main_host().run_function(() => io.remove_tree(path)) }
 
+pub fn save_in_place(path: Path, text: Str) {
+  main_host().run_function(() => {
+    writer = io.open_to_write(path)
+    writer.resize(0)
+    writer.add(text)
+  })
+}
+
 pub fn save_by_rename(path: Path, text: Str) { main_host().run_function(() => io.save(path, text)) }
 
 pub fn save_slowly(path: Path, first: Str, rest: Str) {
