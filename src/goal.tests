@@ -1,24 +1,19 @@
-import ./session { Answer }
+import ./session { session_after }
 
-// Gives up to `count` answers, which reject only `wrong.`
-fn session_after(files: [File], count: Int) -> Session {
-  var session = Session.new()
-  session.load(document.texts(files), document.is_whole(files))
-  for _ in 0..count {
-    request = session.next_request() else break
-    is_wrong = request.action == :check("wrong.")
-    _ = session.receive(Answer {
-      id: request.id,
-      verdict: if is_wrong { :rejected("no") } else { :ok },
-    })
+// The first `count` answers of a checker that rejects only `wrong.`, or as many as it's asked for.
+fn first_answers(files: [File], count: Size) -> List<session.Verdict> {
+  var answers = List<session.Verdict>()
+  for text in document.texts(files).first_items(count) {
+    if text == "wrong." { return answers + [:rejected("no")] }
+    answers.push(:ok)
   }
 
-  session
+  answers
 }
 
 test "a goal has no verdict while a file in it or before it isn't up to date" {
   files = [File.parse("a.v", "one."), File.parse("b.v", "wrong.")]
-  session = session_after(files, 2)
+  session = session_after(files, [:ok, :rejected("no")])
   expect [0, 1, 2].map(count => Goal { file: 0 }.verdict(files, count, session))
     == [none, :met, :met]
   expect [0, 1, 2].map(count => Goal { file: 1 }.verdict(files, count, session))
@@ -76,7 +71,7 @@ fn hurdles(drafts: [Draft], goal: Goal) -> List<Hurdle> {
 test "the verdict is that of a walk from the top to the end of the goal" (drafts: Drafts) {
   files = drafts.map(draft => draft.file())
   for count in 0..=16 {
-    session = session_after(files, count)
+    session = session_after(files, first_answers(files, count))
     for file in 0..drafts.size {
       for line in 0..=8 {
         goal = Goal { file, line: Line.of(line) }

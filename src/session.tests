@@ -1,3 +1,5 @@
+import ./document { File }
+
 // Takes a proof with nothing missing or unfinished.
 fn Session.save(edit self, statements: List<Text>) { @load(statements, is_whole: true) }
 
@@ -11,6 +13,18 @@ fn Session.send(edit self) -> Action? { @next_request()?.action }
 
 fn Session.reply(edit self, verdict: Verdict) -> Outcome {
   @receive(Answer { id: @last_id, verdict })
+}
+
+// A session on these files, whose first requests have had these answers.
+pub fn session_after(files: [File], verdicts: [Verdict]) -> Session {
+  var session = Session.new()
+  session.load(document.texts(files), document.is_whole(files))
+  for verdict in verdicts {
+    expect session.send() is not none
+    _ = session.reply(verdict)
+  }
+
+  session
 }
 
 // Answers every request with `ok`, and returns the requests.
