@@ -22,8 +22,7 @@ run() {
   start --checker ./checker "$@" a.v
   wait_for shows "state: $state"
   cp .uptohere/status last_status
-  kill -TERM $watcher
-  wait $watcher || test $? = 143
+  stop
 }
 
 logged() { grep -cE "$1" log || true; }

@@ -3,7 +3,6 @@
 set -eu
 . "$(dirname "$0")/helpers.sh"
 
-top=$PWD
 mkdir bin
 sed -n '/^    #!\/bin\/sh/,/^[^ ]/s/^    //p' "$(dirname "$0")/../README.md" > hook
 chmod +x hook
@@ -12,11 +11,10 @@ export PATH="$top/bin:$PATH" GIT_CONFIG_GLOBAL=/dev/null GIT_CONFIG_NOSYSTEM=1
 
 watcher=
 watch() { start --demo "$@"; wait_for grep -qs '^checked' .uptohere/status; }
-stop() { if [ "$watcher" ]; then kill $watcher; wait $watcher || test $? = 143; watcher=; fi; }
 
 new_project() {
-  stop
-  cd "$(mktemp -d "$top/project.XXXXXX")"
+  if [ "$watcher" ]; then stop; fi
+  new_folder
   git init -q
   git config user.name Author
   git config user.email author@example.com
@@ -24,14 +22,14 @@ new_project() {
 }
 
 commit() { git commit -q --allow-empty -m Proof "$@" > "$top/said" 2>&1; }
-fail() { echo "$1"; cat "$top/said"; exit 1; }
-passes() { commit "$@" || fail "a checked proof was refused"; }
+said() { cat "$top/said"; }
+passes() { commit "$@" || fail "a checked proof was refused: $(said)"; }
 
 # refused WHY ARGUMENT...: expects the hook to refuse a commit, with a line that has WHY in it.
 refused() {
   why=$1; shift
   if commit "$@"; then fail "it was committed, though $why"; fi
-  grep -qF -- "$why" "$top/said" || fail "it didn't say that $why"
+  said | grep -qF -- "$why" || fail "it didn't say that $why: $(said)"
 }
 
 # A claim is mended while the hook waits.

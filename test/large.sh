@@ -38,8 +38,7 @@ for pause in 0.06 0.08 0.1 0.12; do
 done
 
 # With a delay, a slip in the very first statement costs no checking, and one that stays is undone.
-kill $watcher
-wait $watcher || true
+stop
 : > log
 sed -i 's/x199_999 = y/x199_999 = 999/' 199.v
 start --demo --rewind-delay 10s ./*.v

@@ -32,8 +32,6 @@ start_unread() {
   trap 'kill $watcher 2> /dev/null || true' EXIT
 }
 
-stop() { kill -TERM $watcher; wait $watcher || test $? = 143; shows 'state: stopped'; }
-
 # save TEXT LINE: saves the file, and waits for that line of the status.
 save() { echo "$1" > a.v; wait_for shows "$2"; }
 
@@ -46,6 +44,7 @@ save 'one. (*' 'state: waiting'
 rm .uptohere/status; mkdir -p .uptohere/status/taken; sleep 1.5; rm -r .uptohere/status/taken
 save 'one. two.' 'checked: 2 of 2'
 stop
+shows 'state: stopped'
 
 # The lines are kept for when the reader comes back, up to a limit. Only 100 are logged for a
 # statement, so it takes many to get there.
@@ -60,5 +59,6 @@ test "$(grep -ac 'the checker said: [1-9]' log)" = 100000
 save 'chat. wrong.' 'state: rejected'
 wait_for grep -aq '^a.v:1:7: rejected' log
 stop
+shows 'state: stopped'
 exec 3<&-
 wait

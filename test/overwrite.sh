@@ -12,8 +12,6 @@ refused() {
   grep -q "$message" error
 }
 
-stop() { kill -TERM $watcher; wait $watcher || test $? = 143; }
-
 mkdir project; cd project
 echo 'Let x = 1.' > a.v
 ln -s .uptohere/status link.v

@@ -3,10 +3,6 @@
 set -eu
 . "$(dirname "$0")/helpers.sh"
 
-top=$PWD
-now() { date +%s%3N; }
-fail() { echo "$scene: $1"; cat .uptohere/status log; exit 1; }
-
 # Its arguments are how long it takes to start, and the stream for its progress.
 cat > checker <<'END'
 #!/bin/sh
@@ -22,7 +18,7 @@ chmod +x checker
 # watch TEXT ARGUMENT...: watches that text in a new folder. `timeout` gives the watcher a process
 # group, without which Ctrl-Z may be ignored.
 watch() {
-  cd "$(mktemp -d "$top/case.XXXXXX")"
+  new_folder
   echo "$1" > a.v; shift
   timeout 100 sh -c 'echo $$ > pid; exec "$PROGRAM" watch "$@" a.v' sh "$@" 2> log &
   parent=$!

@@ -48,10 +48,7 @@ echo 'one. two. three.' > a.v
 wait_for shows 'state: complete'
 holds 'one two three'
 
-kill -TERM $watcher
-status=0
-wait $watcher || status=$?
-test $status = 143
+stop
 test "$(cat .uptohere/status)" = 'state: stopped'
 all_gone
 
@@ -59,8 +56,7 @@ all_gone
 echo 'flood.' > b.v
 start --checker ./checker --arg=--quiet b.v
 wait_for shows 'reason: it wrote a line of over 64 MiB'
-kill -TERM $watcher
-wait $watcher || test $? = 143
+stop
 all_gone
 
 # Even SIGKILL leaves nothing running, and the lock then shows that the status is stale.

@@ -4,18 +4,7 @@
 set -eu
 . "$(dirname "$0")/helpers.sh"
 
-top=$PWD
-fail() { echo "$scene$1"; cat .uptohere/status log; exit 1; }
 never_logged() { if grep -q "$1" log; then fail "the log says $1"; fi; }
-stop() { kill $watcher; wait $watcher || test $? = 143; }
-
-# gives CODE ARGUMENT...: expects that of `wait`.
-gives() {
-  expected=$1; shift
-  code=0
-  "$PROGRAM" wait "$@" > out 2>> log 3>&- || code=$?
-  test $code = "$expected" || fail "wait $*: $code, not $expected"
-}
 
 # saves_slowly FILE: puts a new file there twice, and expects neither to be read half written.
 saves_slowly() {
@@ -35,8 +24,7 @@ saves_slowly() {
 
 # Enters all/p in a new folder. The first file's text is at each of the places that a link may lead to.
 new_project() {
-  base=$(mktemp -d "$top/case.XXXXXX")
-  cd "$base"
+  new_folder
   mkdir -p all/p/s all/p/t all/beside fixed deep/er
   echo 'Claim 1 = 1. Claim 2 = 2.' | tee all/p/s/a.v all/beside/a.v > fixed/a.v
   cd all/p
@@ -45,12 +33,12 @@ new_project() {
 
 # start_moved NAME BEFORE AFTER: watches NAME, with links that are made before or after $move.
 start_moved() {
-  scene="$2; $move; $3: "
+  scene="$2; $move; $3"
   new_project
   eval "$2"
   start --demo "$1" b.v
   wait_for grep -qsxE 'state: (complete|waiting)' .uptohere/status
-  (cd "$base"; eval "$move")
+  (cd "$here"; eval "$move")
   eval "$3"
 }
 
@@ -68,7 +56,7 @@ watch_moved() {
 is_missing_once_moved() {
   start_moved a.v "$1" :
   gives 1
-  grep -qx 'reason: no such file or folder' out
+  printed 'reason: no such file or folder'
   never_logged Limits
   stop
 }
@@ -81,8 +69,8 @@ for move in : 'mv all/p all/q' 'mv all other' 'mv all deep/er' 'mv all/p all/q; 
     watch_moved a.v s/a.v 'ln -s s/a.v a.v'
     watch_moved t/a.v s/a.v 'ln -s ../s/a.v t/a.v'
     watch_moved a.v s/a.v 'ln -s s u; ln -s ../u/a.v t/a.v; ln -s t/a.v a.v'
-    watch_moved a.v t/fixed/a.v 'ln -s "$base/fixed" t; ln -s t/fixed/a.v a.v'
-    watch_moved a.v t/fixed/a.v 'ln -s "$base/fixed" t; ln -s "$base/fixed/a.v" a.v'
+    watch_moved a.v t/fixed/a.v 'ln -s "$here/fixed" t; ln -s t/fixed/a.v a.v'
+    watch_moved a.v t/fixed/a.v 'ln -s "$here/fixed" t; ln -s "$here/fixed/a.v" a.v'
     watch_moved a.v s/a.v 'ln -s ../beside/a.v a.v' 'ln -sf s/a.v a.v'
     watch_moved a.v s/a.v : 'ln -s "$(pwd -P)/s/a.v" a.v'
     case $move in
@@ -108,7 +96,7 @@ for name in nofolder/a.v nofolder/status no/folder/ s/no/a.v ../no/a.v "$PWD/no/
     dangling/a.v linked/no/a.v b.v/no/a.v; do
   start --demo "$name"
   gives 1 "$name"
-  grep -qx 'reason: no such file or folder' out
+  printed 'reason: no such file or folder'
   until rm -r .uptohere; do :; done
   wait_for shows 'state: waiting'
   never_logged Limits

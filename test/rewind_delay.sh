@@ -3,7 +3,6 @@
 set -eu
 . "$(dirname "$0")/helpers.sh"
 
-now() { date +%s%3N; }
 save() { saved=$(now); echo "$2" > new; mv new "$1"; }
 has_rewound() { test "$(rewinds)" = "$1"; }
 

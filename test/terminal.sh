@@ -4,8 +4,6 @@
 set -eu
 . "$(dirname "$0")/helpers.sh"
 
-fail() { echo "$scene: $1"; cat .uptohere/status; tail -5 log | cut -c-200; exit 1; }
-
 # It has a last word when it's stopped, which is neither a whole line nor UTF-8.
 cat > checker <<'END'
 #!/bin/sh
@@ -101,7 +99,7 @@ unread_pipe() {
 last_word() {
   start --checker ../checker a.v
   checks 2
-  kill $watcher; wait $watcher || test $? = 143
+  stop
   test "$(tail -c 8 log)" = "$(printf 'goodbye\377')"
 }
 

@@ -3,22 +3,7 @@
 set -eu
 . "$(dirname "$0")/helpers.sh"
 
-# gives CODE ARGUMENT...: expects that of `wait`, with a status in `out` or else one line in `error`.
-gives() {
-  expected=$1; shift
-  code=0
-  timeout 60 "$PROGRAM" wait "$@" > "$top/out" 2> "$top/error" || code=$?
-  if [ "$code" -le 1 ]; then shape=0; else shape=1; test ! -s "$top/out"; fi
-  if [ "$code" != "$expected" ] || [ "$(wc -l < "$top/error")" != $shape ]; then
-    echo "wait $*: $code, not $expected"; cat "$top/out" "$top/error"; exit 1
-  fi
-}
-
-printed() { for line in "$@"; do grep -qxF "$line" "$top/out"; done; }
-ends_with() { code=0; wait "$2" || code=$?; test $code = "$1"; }
-stop() { kill -TERM $watcher; ends_with 143 $watcher; }
 questions() { test "$(ls .uptohere/waiters-* | grep -c question)" = "$1"; }
-top=$PWD
 
 mkdir empty
 (cd empty; gives 3; gives 3 --state new/state; test -z "$(ls -A)")
