@@ -4,16 +4,12 @@ set -eu
 . "$(dirname "$0")/helpers.sh"
 
 # Its argument is how many lines to print before each `ok`.
-cat > checker <<'END'
-#!/bin/sh
-while read -r line; do
-  id=${line#*\"id\":}; id=${id%%[,\}]*}
+write_checker <<'END'
+work() {
   case $line in *Loop*) yes progress ;; esac
   yes "$(printf '%02000d' 0 | tr 0 x)" | head -"$1"
-  echo "{\"id\":$id,\"result\":\"ok\"}"
-done
+}
 END
-chmod +x checker
 
 # run STATE ARGUMENT...: watches a.v with an empty log, until the status has that state.
 run() {

@@ -46,6 +46,22 @@ wait_for() {
 shows() { grep -qsxF "$1" .uptohere/status; }
 rewinds() { grep -c '^rewinding' log || true; }
 
+# write_checker: makes the program ./checker from the shell code on standard input, which defines
+# `work`. That's called for each request, with the checker's arguments and the request in $line. The
+# answer is `ok`, unless it sets $result to another, or to nothing for no answer.
+write_checker() {
+  { echo '#!/bin/sh'; cat; } > checker
+  cat >> checker <<'END'
+while read -r line; do
+  id=${line#*\"id\":}; id=${id%%[,\}]*}
+  result=ok
+  work "$@"
+  if [ "$result" ]; then echo "{\"id\":$id,\"result\":\"$result\"}"; fi
+done
+END
+  chmod +x checker
+}
+
 # gives CODE ARGUMENT...: expects that of `wait`, with a status in `out` or else one line in `error`.
 # It doesn't get fd 3, on which a script may be keeping a save open.
 gives() {

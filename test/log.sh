@@ -4,22 +4,17 @@
 set -eu
 . "$(dirname "$0")/helpers.sh"
 
-cat > checker <<'END'
-#!/bin/sh
-while read -r line; do
-  id=${line#*\"id\":}; id=${id%%[,\}]*}
-  result=ok
+write_checker <<'END'
+work() {
   case $line in
-    *'"cancel"'*) continue ;;
+    *'"cancel"'*) result= ;;
     *wrong*) result=rejected ;;
     *hang*) sleep 300 ;;
     *chat*) seq 100 ;;
     *flood*) yes "$(printf '%0900d' 0)" | head -100 ;;
   esac
-  echo "{\"id\":$id,\"result\":\"$result\"}"
-done
+}
 END
-chmod +x checker
 
 mkfifo pipe
 exec 3<> pipe

@@ -4,16 +4,12 @@ set -eu
 . "$(dirname "$0")/helpers.sh"
 
 # Its arguments are how long it takes to start, and the stream for its progress.
-cat > checker <<'END'
-#!/bin/sh
+write_checker <<'END'
 sleep "$1"
-while read -r line; do
-  id=${line#*\"id\":}; id=${id%%[,\}]*}
+work() {
   case $line in *'"B."'*) sleep 1; yes "$(printf '%099d' 0)" | head -700 >&"$2" ;; esac
-  echo "{\"id\":$id,\"result\":\"ok\"}"
-done
+}
 END
-chmod +x checker
 
 # watch TEXT ARGUMENT...: watches that text in a new folder. `timeout` gives the watcher a process
 # group, without which Ctrl-Z may be ignored.

@@ -4,25 +4,21 @@ set -eu
 . "$(dirname "$0")/helpers.sh"
 
 # This checker ignores SIGTERM and cancels, and starts a solver that leaves its process group.
-cat > checker <<'END'
-#!/bin/sh
+write_checker <<'END'
 trap '' TERM
 test "$1" = --quiet || exit 9
 setsid sleep 300 &
 echo $! >> solvers
 echo $$ >> checkers
-while read -r line; do
-  id=${line#*\"id\":}; id=${id%%[,\}]*}
+work() {
   case $line in
-    *'"cancel"'*) continue ;;
+    *'"cancel"'*) result=; return ;;
     *hang*) sleep 300 ;;
     *flood*) cat /dev/zero ;;
   esac
   echo "$line" >> "accepted.$$"
-  echo "{\"id\":$id,\"result\":\"ok\"}"
-done
+}
 END
-chmod +x checker
 
 is_gone() { ! grep -qs '^State:[^Z]*$' "/proc/$1/status"; }
 all_gone() { for pid in $(cat solvers checkers); do is_gone "$pid" || return 1; done; }

@@ -5,17 +5,13 @@ set -eu
 . "$(dirname "$0")/helpers.sh"
 
 # It has a last word when it's stopped, which is neither a whole line nor UTF-8.
-cat > checker <<'END'
-#!/bin/sh
+write_checker <<'END'
 trap 'printf "goodbye\377" >&2; exit' TERM
-while read -r line; do
-  id=${line#*\"id\":}; id=${id%%[,\}]*}
+work() {
   case $line in *Flood*) seq -f '%0999.0f' 50000 >&2 ;; esac
   echo "warning $id" >&2
-  echo "{\"id\":$id,\"result\":\"ok\"}"
-done
+}
 END
-chmod +x checker
 
 # on_terminal SETTING: watches a.v on a terminal whose screen is `log`, and whose keys are fd 3.
 on_terminal() {
