@@ -34,6 +34,18 @@ start() {
 
 stop() { kill -TERM $watcher; ends_with 143 $watcher; watcher=; }
 
+# start_as_job ARGUMENT...: runs the watcher in a process group of its own, as an interactive shell
+# would. Without one, Ctrl-Z may be ignored. It's `timeout` that makes the group, so the script's
+# child is $job, and $watcher is that one's child.
+start_as_job() {
+  rm -f pid
+  timeout 200 sh -c 'echo $$ > pid; exec "$PROGRAM" watch "$@"' sh "$@" 2>> log &
+  job=$!
+  trap 'kill $job 2> /dev/null || true; wait $job || true' EXIT
+  wait_for test -s pid
+  watcher=$(cat pid)
+}
+
 # wait_for COMMAND...: waits up to a minute for the command to succeed.
 wait_for() {
   for _ in $(seq 1200); do

@@ -1,5 +1,6 @@
 #!/bin/sh
-# Suspends and freezes the watcher for longer than --timeout, while the checker needs it.
+# Suspends the watcher with Ctrl-Z and freezes it with SIGSTOP, and looks at what becomes of the
+# checker and of the marks.
 set -eu
 . "$(dirname "$0")/helpers.sh"
 
@@ -11,16 +12,12 @@ work() {
 }
 END
 
-# watch TEXT ARGUMENT...: watches that text in a new folder. `timeout` gives the watcher a process
-# group, without which Ctrl-Z may be ignored.
-watch() {
+# watch_text TEXT ARGUMENT...: watches that text as a.v, in a new folder.
+watch_text() {
   new_folder
   echo "$1" > a.v; shift
-  timeout 100 sh -c 'echo $$ > pid; exec "$PROGRAM" watch "$@" a.v' sh "$@" 2> log &
-  parent=$!
-  trap 'kill $parent; wait $parent || true' EXIT
+  start_as_job "$@" a.v
   wait_for grep -qs '^checked' .uptohere/status
-  watcher=$(cat pid)
 }
 
 # pause SIGNAL SECONDS
@@ -31,8 +28,9 @@ completes() {
   if grep -q restarts .uptohere/status; then fail "a healthy checker was killed"; fi
 }
 
+# Each of these pauses for longer than --timeout, by the signal that it's given.
 prints() {
-  watch 'A. B.' --checker "$top/checker" --arg=0 --arg="${2-1}" --timeout 2s
+  watch_text 'A. B.' --checker "$top/checker" --arg=0 --arg="${2-1}" --timeout 2s
   sleep 0.4; pause "$1" 3
   completes
 }
@@ -40,13 +38,13 @@ prints() {
 warns() { prints "$1" 2; }
 
 reads() {
-  watch "A \"$(printf '%0200000d' 0)\"." --checker "$top/checker" --arg=1 --timeout 2s
+  watch_text "A \"$(printf '%0200000d' 0)\"." --checker "$top/checker" --arg=1 --timeout 2s
   sleep 0.4; pause "$1" 3
   completes
 }
 
 hangs() {
-  watch 'Let a = 1. Hang.' --demo --timeout 2s
+  watch_text 'Let a = 1. Hang.' --demo --timeout 2s
   sleep 0.4; pause "$1" 3
   resumed=$(now)
   wait_for grep -q 'lost the checker' log
@@ -61,5 +59,36 @@ for signal in TSTP STOP; do
     (scene="$kind $signal"; $kind $signal) & started
   done
 done
+
+suspend_watcher() { kill -TSTP $watcher; wait_for grep -q '^State:.T' "/proc/$watcher/status"; }
+has_moved_on() { seen=$(cat .uptohere/status); test "$seen" != 'state: stopped'; }
+
+loses_its_marks() {
+  # Ctrl-Z leaves the lock held, so the status can't go on marking what may now be edited.
+  watch_text 'Claim 1 = 1.' --demo
+  wait_for shows 'frontier: a.v:1:12'
+  suspend_watcher
+  echo 'Claim 1 = 2.' > a.v
+  suspended=$(cat .uptohere/status)
+  kill -CONT $watcher
+  test "$suspended" = 'state: stopped'
+  wait_for shows 'state: rejected'
+
+  # Nor may the old marks come back when it's resumed. The save is left open, to hold off the read.
+  echo 'Let a = 1. Claim a = 1.' > a.v
+  wait_for shows 'checked: 2 of 2'
+  suspend_watcher
+  exec 3> a.v
+  echo 'Let a = 1. Claim a = 2.' >&3
+  sleep 1.1
+  kill -CONT $watcher
+  wait_for has_moved_on
+  exec 3>&-
+  case $seen in *complete* | *'checked: 2'*) fail "the old marks came back: $seen" ;; esac
+  wait_for shows 'state: rejected'
+  shows 'checked: 1 of 2'
+}
+
+(scene=loses_its_marks; $scene) & started
 
 all_pass

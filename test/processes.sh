@@ -70,33 +70,3 @@ status=0
 "$PROGRAM" watch --checker ./nowhere a.v 2> error || status=$?
 test $status = 1
 grep -q "can't run ./nowhere" error
-
-# Ctrl-Z leaves the lock held, so the status can't go on marking what may now be edited. `timeout`
-# gives the watcher a process group, as a shell would, without which the signal may be ignored.
-echo 'Claim 1 = 1.' > c.v
-timeout 200 sh -c 'echo $$ > pid; exec "$PROGRAM" watch --demo c.v' 2>> log &
-wait_for shows 'frontier: c.v:1:12'
-watcher=$(cat pid)
-kill -TSTP $watcher
-wait_for grep -q '^State:.T' "/proc/$watcher/status"
-echo 'Claim 1 = 2.' > c.v
-suspended=$(cat .uptohere/status)
-kill -CONT $watcher
-test "$suspended" = 'state: stopped'
-wait_for shows 'state: rejected'
-
-# Nor may the old marks come back when it's resumed. The save is left open, which holds off the read.
-echo 'Let a = 1. Claim a = 1.' > c.v
-wait_for shows 'checked: 2 of 2'
-kill -TSTP $watcher
-wait_for grep -q '^State:.T' "/proc/$watcher/status"
-exec 3> c.v
-echo 'Let a = 1. Claim a = 2.' >&3
-sleep 1.1
-kill -CONT $watcher
-has_moved_on() { seen=$(cat .uptohere/status); test "$seen" != 'state: stopped'; }
-wait_for has_moved_on
-exec 3>&-
-case $seen in *complete* | *'checked: 2'*) echo "$seen"; exit 1 ;; esac
-wait_for shows 'state: rejected'
-shows 'checked: 1 of 2'

@@ -76,24 +76,23 @@ test "$(cat out.* | grep -cx 'checked: 3 of 3')" = 19
 wait_for questions 0
 stop
 
-# `timeout` gives the watcher a process group, without which Ctrl-Z may be ignored.
+# A waiter gets no verdict from a watcher that ends or is suspended.
 echo 'Think 60000.' > a.v
 for signal in INT KILL USR1 TSTP; do
-  timeout 50 sh -c 'echo $$ > pid; exec "$PROGRAM" watch --demo a.v' 2>> log & parent=$!
+  start_as_job --demo a.v
   gives 4 --timeout 1200ms
-  watcher=$(cat pid)
   "$PROGRAM" wait --timeout 20s 2> error & waiter=$!
   wait_for questions 1
   kill -$signal $watcher
   ends_with 3 $waiter
-  if [ $signal != TSTP ]; then wait $parent || true; fi
+  if [ $signal != TSTP ]; then wait $job || true; fi
 done
 gives 3
 echo 'Let a = 1.' > a.v
 kill -CONT $watcher
 gives 0
 kill -TERM $watcher
-wait $parent || true
+wait $job || true
 
 # Paths, from this folder and from another, under the runtime's limits.
 state=$(printf 'long%.0s' $(seq 50))
