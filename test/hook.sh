@@ -10,7 +10,7 @@ ln -s "$PROGRAM" bin/uptohere
 export PATH="$top/bin:$PATH" GIT_CONFIG_GLOBAL=/dev/null GIT_CONFIG_NOSYSTEM=1
 
 watcher=
-watch() { start --demo "$@"; wait_for grep -qs '^checked' .uptohere/status; }
+watch_until_read() { start --demo "$@"; wait_for grep -qs '^checked' .uptohere/status; }
 
 new_project() {
   if [ "$watcher" ]; then stop; fi
@@ -23,10 +23,10 @@ new_project() {
 
 commit() { git commit -q --allow-empty -m Proof "$@" > "$top/said" 2>&1; }
 said() { cat "$top/said"; }
-passes() { commit "$@" || fail "a checked proof was refused: $(said)"; }
+hook_passes() { commit "$@" || fail "a checked proof was refused: $(said)"; }
 
-# refused WHY ARGUMENT...: expects the hook to refuse a commit, with a line that has WHY in it.
-refused() {
+# hook_refuses WHY ARGUMENT...: expects the hook to refuse a commit, with a line that has WHY in it.
+hook_refuses() {
   why=$1; shift
   if commit "$@"; then fail "it was committed, though $why"; fi
   said | grep -qF -- "$why" || fail "it didn't say that $why: $(said)"
@@ -36,22 +36,22 @@ refused() {
 new_project
 echo 'Think 3000. Claim 1 = 2.' > a.v
 git add a.v
-watch a.v
+watch_until_read a.v
 (sleep 1; echo 'Think 3000. Claim 1 = 1.' > a.v) & editor=$!
-refused "a.v isn't staged"
+hook_refuses "a.v isn't staged"
 wait $editor
 git add a.v
-passes
+hook_passes
 
 # A file was never added.
 new_project
 echo 'Let a = 1.' > a.v
 echo 'Claim a = 1.' > b.v
 git add b.v
-watch a.v b.v
-refused "a.v isn't staged"
+watch_until_read a.v b.v
+hook_refuses "a.v isn't staged"
 git add a.v
-passes
+hook_passes
 
 # However a proof is kept, it's refused while the commit wouldn't have it, and passes once it would.
 right='Claim 1 = 1.'
@@ -63,11 +63,11 @@ kept() {
   new_project
   mkdir s; echo "$right" > s/a.v
   eval "name=$1; $2"
-  watch -- "$name"
-  refused "$name isn't staged"
+  watch_until_read -- "$name"
+  hook_refuses "$name isn't staged"
   git update-index -q --no-assume-unchanged s/a.v 2> /dev/null || true
   git add -f -- . ':!.uptohere' ':!log'
-  passes
+  hook_passes
 }
 
 kept s/a.v 'staged_wrong s/a.v'
@@ -90,13 +90,13 @@ echo "$wrong" | tee a.v > unwatched.v
 git add .
 git commit -qm Start --no-verify
 echo "$right" > a.v
-watch a.v
+watch_until_read a.v
 git add a.v
-refused "a.v isn't staged" unwatched.v
+hook_refuses "a.v isn't staged" unwatched.v
 git reset -q
-passes --all
+hook_passes --all
 echo 'More.' >> unwatched.v
-passes
+hook_passes
 
 # A file that the commit can't hold gets it refused, and so does having no watcher.
 new_project
@@ -104,19 +104,19 @@ echo "$right" > ../outside.v
 ln -s ../outside.v a.v
 git add a.v
 for name in ../outside.v "$top/outside.v" a.v; do
-  watch "$name"
-  refused "$name isn't staged"
+  watch_until_read "$name"
+  hook_refuses "$name isn't staged"
   stop
 done
-refused "the proof isn't checked"
+hook_refuses "the proof isn't checked"
 
 # Whatever is saved or staged on either side of each verdict, what's committed is right.
 rm "$top/bin/uptohere"
 cat > "$top/bin/uptohere" <<'END'
 #!/bin/sh
-save() { echo "Claim 1 = $1." > a.v; }
+save_claim() { echo "Claim 1 = $1." > a.v; }
 blob() { echo "Claim 1 = $1." | git hash-object -w --stdin; }
-stage() { git update-index --cacheinfo "100644,$(blob "$1"),a.v"; }
+stage_claim() { git update-index --cacheinfo "100644,$(blob "$1"),a.v"; }
 eval "$BEFORE"
 "$PROGRAM" "$@" || exit
 eval "$AFTER"
@@ -124,14 +124,14 @@ END
 chmod +x "$top/bin/uptohere"
 
 new_project
-watch a.v
+watch_until_read a.v
 export BEFORE=: AFTER=:
 echo "$right" > a.v
 git add a.v
-passes
+hook_passes
 for staged in "$right" "$wrong"; do
-  for BEFORE in : 'save 1' 'save 2' 'save 1; stage 2'; do
-    for AFTER in : 'save 1' 'save 2' 'stage 2' 'save 2; stage 2'; do
+  for BEFORE in : 'save_claim 1' 'save_claim 2' 'save_claim 1; stage_claim 2'; do
+    for AFTER in : 'save_claim 1' 'save_claim 2' 'stage_claim 2' 'save_claim 2; stage_claim 2'; do
       echo "$staged" > a.v
       git add a.v
       if commit && [ "$(git show HEAD:a.v)" != "$right" ]; then

@@ -27,17 +27,17 @@ start_unread() {
   trap 'kill $watcher 2> /dev/null || true' EXIT
 }
 
-# save TEXT LINE: saves the file, and waits for that line of the status.
-save() { echo "$1" > a.v; wait_for shows "$2"; }
+# save_and_see TEXT LINE: saves the file, and waits for that line of the status.
+save_and_see() { echo "$1" > a.v; wait_for shows "$2"; }
 
 start_unread --timeout 1s
 wait_for shows 'state: waiting'
-save 'one.' 'state: complete'
-save 'wrong.' 'state: rejected'
-save 'hang.' 'state: stuck'
-save 'one. (*' 'state: waiting'
+save_and_see 'one.' 'state: complete'
+save_and_see 'wrong.' 'state: rejected'
+save_and_see 'hang.' 'state: stuck'
+save_and_see 'one. (*' 'state: waiting'
 rm .uptohere/status; mkdir -p .uptohere/status/taken; sleep 1.5; rm -r .uptohere/status/taken
-save 'one. two.' 'checked: 2 of 2'
+save_and_see 'one. two.' 'checked: 2 of 2'
 stop
 shows 'state: stopped'
 
@@ -47,11 +47,11 @@ chats=$(yes chat. | head -1000)
 echo "$chats" > a.v
 start_unread
 wait_for shows 'checked: 1000 of 1000'
-save "$chats $(yes flood. | head -500)" 'checked: 1500 of 1500'
+save_and_see "$chats $(yes flood. | head -500)" 'checked: 1500 of 1500'
 cat pipe >> log 3<&- &
 wait_for grep -aq 'lines of the log were dropped' log
 test "$(grep -ac 'the checker said: [1-9]' log)" = 100000
-save 'chat. wrong.' 'state: rejected'
+save_and_see 'chat. wrong.' 'state: rejected'
 wait_for grep -aq '^a.v:1:7: rejected' log
 stop
 shows 'state: stopped'

@@ -3,8 +3,8 @@
 set -eu
 . "$(dirname "$0")/helpers.sh"
 
-# refused CODE MESSAGE ARGUMENT...: expects the watcher to exit at once.
-refused() {
+# watcher_refuses CODE MESSAGE ARGUMENT...: expects the watcher to exit at once.
+watcher_refuses() {
   code=$1; message=$2; shift 2
   status=0
   timeout 20 "$PROGRAM" watch --demo "$@" 2> error || status=$?
@@ -17,11 +17,11 @@ echo 'Let x = 1.' > a.v
 ln -s .uptohere/status link.v
 ln -s .uptohere folder_link
 for name in ./.uptohere/status "$PWD/.uptohere/status" new/../.uptohere/status link.v folder_link/status; do
-  refused 2 'the status would overwrite' a.v "$name"
+  watcher_refuses 2 'the status would overwrite' a.v "$name"
   test ! -e .uptohere/status
   rm -rf .uptohere
 done
-refused 2 'the status would overwrite' --state . a.v status
+watcher_refuses 2 'the status would overwrite' --state . a.v status
 test ! -e status
 
 # A watched name that's linked to the status later keeps what's saved there.
@@ -38,7 +38,7 @@ rm -r b.v .uptohere
 mkdir ../notes
 echo 'my notes' > ../notes/status
 ln -s ../notes .uptohere
-refused 1 link a.v
+watcher_refuses 1 link a.v
 test "$(cat ../notes/status)" = 'my notes'
 
 # It may also become a link while the watcher runs, and then a folder again.

@@ -3,25 +3,26 @@
 set -eu
 . "$(dirname "$0")/helpers.sh"
 
-save() { saved=$(now); echo "$2" > new; mv new "$1"; }
+# timed_save FILE TEXT: replaces the file, and keeps the time in $saved.
+timed_save() { saved=$(now); echo "$2" > new; mv new "$1"; }
 has_rewound() { test "$(rewinds)" = "$1"; }
 
-save a.v 'Let a = 1. Think 1000.'
-save b.v 'Claim a < 9.'
+timed_save a.v 'Let a = 1. Think 1000.'
+timed_save b.v 'Claim a < 9.'
 start --demo --rewind-delay 3s a.v b.v
 wait_for shows 'state: complete'
 
-save a.v 'Let a = 12. Think 1000.'
+timed_save a.v 'Let a = 12. Think 1000.'
 wait_for shows 'checked: 0 of 3'
-save a.v 'Let a = 1. Think 1000.'
+timed_save a.v 'Let a = 1. Think 1000.'
 "$PROGRAM" wait > out
 sleep 3.2
 has_rewound 0
 
 # A statement in another file starts the time again. Comments don't, or it would never be up.
-save a.v 'Let a = 2. Think 1000.'
+timed_save a.v 'Let a = 2. Think 1000.'
 sleep 0.5
-save b.v 'Claim a < 8.'
+timed_save b.v 'Claim a < 8.'
 for _ in $(seq 100); do
   echo '(* More. *)' >> b.v
   sleep 0.2
