@@ -12,7 +12,7 @@ export PATH="$top/bin:$PATH" GIT_CONFIG_GLOBAL=/dev/null GIT_CONFIG_NOSYSTEM=1
 watcher=
 watch_until_read() { start --demo "$@"; wait_for grep -qs '^checked' .uptohere/status; }
 
-new_project() {
+new_repository() {
   if [ "$watcher" ]; then stop; fi
   new_folder
   git init -q
@@ -33,7 +33,7 @@ hook_refuses() {
 }
 
 # A claim is mended while the hook waits.
-new_project
+new_repository
 echo 'Think 3000. Claim 1 = 2.' > a.v
 git add a.v
 watch_until_read a.v
@@ -44,7 +44,7 @@ git add a.v
 hook_passes
 
 # A file was never added.
-new_project
+new_repository
 echo 'Let a = 1.' > a.v
 echo 'Claim a = 1.' > b.v
 git add b.v
@@ -60,7 +60,7 @@ staged_wrong() { echo "$wrong" > "$1"; git add -- "$1"; echo "$right" > "$1"; }
 
 # kept NAME SETUP: s/a.v is right, and SETUP leaves the proof at NAME right but not staged.
 kept() {
-  new_project
+  new_repository
   mkdir s; echo "$right" > s/a.v
   eval "name=$1; $2"
   watch_until_read -- "$name"
@@ -85,7 +85,7 @@ kept a.v 'echo "$wrong" > b.v; ln -s b.v a.v; git add .; ln -sf s/a.v a.v'
 kept t/a.v 'ln -s s t; git add s'
 
 # It's the commit that counts, whatever the index has, and only its watched files.
-new_project
+new_repository
 echo "$wrong" | tee a.v > unwatched.v
 git add .
 git commit -qm Start --no-verify
@@ -99,7 +99,7 @@ echo 'More.' >> unwatched.v
 hook_passes
 
 # A file that the commit can't hold gets it refused, and so does having no watcher.
-new_project
+new_repository
 echo "$right" > ../outside.v
 ln -s ../outside.v a.v
 git add a.v
@@ -123,7 +123,7 @@ eval "$AFTER"
 END
 chmod +x "$top/bin/uptohere"
 
-new_project
+new_repository
 watch_until_read a.v
 export BEFORE=: AFTER=:
 echo "$right" > a.v
