@@ -31,20 +31,23 @@ new_project() {
   echo 'Claim 3 = 3.' > b.v
 }
 
-# start_moved NAME BEFORE AFTER: watches NAME, with links that are made before or after $move.
-start_moved() {
-  scene="$2; $move; $3"
-  new_project
-  eval "$2"
+# The ways to move the project's folder, all/p, or the one above it.
+no_move() { :; }
+rename_project() { mv all/p all/q; }
+rename_parent() { mv all other; }
+move_parent() { mv all deep/er; }
+rename_and_leave_link() { mv all/p all/q; ln -s q all/p; }
+rename_and_leave_copy() { cp -a all/p all/copy; mv all/p all/q; mv all/copy all/p; }
+
+# watch_and_move NAME MOVE: watches NAME and b.v, and then makes one of those moves.
+watch_and_move() {
   start --demo "$1" b.v
   wait_for grep -qsxE 'state: (complete|waiting)' .uptohere/status
-  (cd "$here"; eval "$move")
-  eval "$3"
+  (cd "$here"; "$2")
 }
 
-# watch_moved NAME FILE BEFORE AFTER: does that, and saves FILE, which NAME leads to.
-watch_moved() {
-  start_moved "$1" "$3" "${4-}"
+# is_followed NAME FILE: expects the watched NAME to follow slow saves of FILE, which it leads to.
+is_followed() {
   gives 0
   saves_slowly "$2"
   gives 1 "$1"
@@ -52,44 +55,98 @@ watch_moved() {
   stop
 }
 
-# The runtime looks for what's above the working folder where that was at the start.
-is_missing_once_moved() {
-  start_moved a.v "$1" :
+is_missing() {
   gives 1
   printed 'reason: no such file or folder'
   never_logged Limits
   stop
 }
 
+# The ways to link a file. Each is given the move to make.
+no_link() {
+  watch_and_move s/a.v "$1"
+  is_followed s/a.v s/a.v
+}
+
+relative_link() {
+  ln -s s/a.v a.v
+  watch_and_move a.v "$1"
+  is_followed a.v s/a.v
+}
+
+link_in_subfolder() {
+  ln -s ../s/a.v t/a.v
+  watch_and_move t/a.v "$1"
+  is_followed t/a.v s/a.v
+}
+
+chain_of_links() {
+  ln -s s u; ln -s ../u/a.v t/a.v; ln -s t/a.v a.v
+  watch_and_move a.v "$1"
+  is_followed a.v s/a.v
+}
+
+link_through_absolute_folder() {
+  ln -s "$here/fixed" t; ln -s t/fixed/a.v a.v
+  watch_and_move a.v "$1"
+  is_followed a.v t/fixed/a.v
+}
+
+absolute_link() {
+  ln -s "$here/fixed" t; ln -s "$here/fixed/a.v" a.v
+  watch_and_move a.v "$1"
+  is_followed a.v t/fixed/a.v
+}
+
+link_changed_after_move() {
+  ln -s ../beside/a.v a.v
+  watch_and_move a.v "$1"
+  ln -sf s/a.v a.v
+  is_followed a.v s/a.v
+}
+
+absolute_link_made_after_move() {
+  watch_and_move a.v "$1"
+  ln -s "$(pwd -P)/s/a.v" a.v
+  is_followed a.v s/a.v
+}
+
+link_out_of_project() {
+  ln -s ../beside/a.v a.v
+  watch_and_move a.v "$1"
+  case $1 in
+    # The runtime looks for what's above the working folder where that was at the start.
+    rename_parent | move_parent) is_missing ;;
+    *) is_followed a.v ../beside/a.v ;;
+  esac
+}
+
 # However the folder is moved and the file is linked, a save goes as it does with neither.
-for move in : 'mv all/p all/q' 'mv all other' 'mv all deep/er' 'mv all/p all/q; ln -s q all/p' \
-    'cp -a all/p all/copy; mv all/p all/q; mv all/copy all/p'; do
+for move in no_move rename_project rename_parent move_parent rename_and_leave_link \
+    rename_and_leave_copy; do
   (
-    watch_moved s/a.v s/a.v :
-    watch_moved a.v s/a.v 'ln -s s/a.v a.v'
-    watch_moved t/a.v s/a.v 'ln -s ../s/a.v t/a.v'
-    watch_moved a.v s/a.v 'ln -s s u; ln -s ../u/a.v t/a.v; ln -s t/a.v a.v'
-    watch_moved a.v t/fixed/a.v 'ln -s "$here/fixed" t; ln -s t/fixed/a.v a.v'
-    watch_moved a.v t/fixed/a.v 'ln -s "$here/fixed" t; ln -s "$here/fixed/a.v" a.v'
-    watch_moved a.v s/a.v 'ln -s ../beside/a.v a.v' 'ln -sf s/a.v a.v'
-    watch_moved a.v s/a.v : 'ln -s "$(pwd -P)/s/a.v" a.v'
-    case $move in
-      'mv all '*) is_missing_once_moved 'ln -s ../beside/a.v a.v' ;;
-      *) watch_moved a.v ../beside/a.v 'ln -s ../beside/a.v a.v' ;;
-    esac
+    for layout in no_link relative_link link_in_subfolder chain_of_links \
+        link_through_absolute_folder absolute_link link_changed_after_move \
+        absolute_link_made_after_move link_out_of_project; do
+      scene="$layout $move"
+      new_project
+      $layout $move
+    done
   ) & started
 done
 all_pass
 
 # A second link that's absolute can't be seen, so the log has the line, but the save still goes right.
-move='mv all/p all/q'
-start_moved a.v : 'ln -s "$(pwd -P)/s/a.v" t/a.v; ln -s t/a.v a.v'
+scene='a second link'
+new_project
+watch_and_move a.v rename_project
+ln -s "$(pwd -P)/s/a.v" t/a.v; ln -s t/a.v a.v
 gives 0
 saves_slowly s/a.v
 stop
 
 # However a file comes to have no folder, the log says only that it's missing.
-scene=
+scene='no folder'
 new_project
 ln -s gone dangling; ln -s s linked
 for name in nofolder/a.v nofolder/status no/folder/ s/no/a.v ../no/a.v "$PWD/no/a.v" no/../a.v \
