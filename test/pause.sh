@@ -89,6 +89,16 @@ loses_its_marks() {
   shows 'checked: 1 of 2'
 }
 
-(scene=loses_its_marks; $scene) & started
+# The second that `wait` allows for a watcher to start is also allowed for one to be resumed.
+is_waited_for() {
+  watch_text 'Let a = 1.' --demo
+  wait_for shows 'state: complete'
+  kill -TSTP $watcher
+  wait_for shows 'state: stopped'
+  (sleep 0.5; kill -CONT $watcher) &
+  gives 0
+}
+
+for scene in loses_its_marks is_waited_for; do ($scene) & started; done
 
 all_pass

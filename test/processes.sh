@@ -70,3 +70,18 @@ status=0
 "$PROGRAM" watch --checker ./nowhere a.v 2> error || status=$?
 test $status = 1
 grep -q "can't run ./nowhere" error
+
+# A checker that can't be started again, as while it's being rebuilt, ends the watcher.
+new_folder
+write_checker <<'END'
+work() { case $line in *'"B."'*) exit 3 ;; esac; }
+END
+echo 'A.' > a.v
+start --checker ./checker a.v
+wait_for shows 'state: complete'
+rm checker
+echo 'A. B.' > a.v
+gives 3
+ends_with 1 $watcher
+sed -n '/^lost the checker: it exited with code 3$/,$p' log | grep -q "can't run"
+test "$(cat .uptohere/status)" = 'state: stopped'

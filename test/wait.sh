@@ -111,3 +111,26 @@ rm -r .uptohere
 ln -s "$state" .uptohere
 gives 3
 gives 1 --state .uptohere ./part/d.v
+stop
+
+# The verdict stands even if the status can't be printed. A timeout of 0 is a bad command line.
+new_folder
+printf 'Claim 1 = 1.\nClaim 1 = 2.\n' > a.v
+start --demo a.v
+"$PROGRAM" wait a.v --line 1 > /dev/full 2> error & ends_with 0 $!
+grep -q "can't print the status" error
+"$PROGRAM" wait > /dev/full 2> error & ends_with 1 $!
+grep -q "can't print the status" error
+gives 2 --timeout 0s
+"$PROGRAM" watch --demo --timeout 0s a.v 2> error & ends_with 2 $!
+stop
+
+# A message that the checker cut in the middle of a character is still its rejection.
+new_folder
+write_checker <<'END'
+work() { printf '{"id":%s,"result":"rejected","message":"caf\303"}\n' "$id"; result=; }
+END
+echo 'A.' > a.v
+start --checker ./checker a.v
+gives 1; printed 'state: rejected' "$(printf 'reason: caf\357\277\275')"
+if grep -q restarts out; then fail "the checker was restarted"; fi

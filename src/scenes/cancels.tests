@@ -5,6 +5,7 @@ import server/scenarios { consistently, read_file, start_command, write_file }
 import /src/main { with_files }
 import ./helpers/checkers { start_with_timer }
 import ./helpers/drawn_saves { Save, Step, UpToSix, Version, known_steps }
+import ./helpers/waiting { expect_verdict }
 import ./helpers/watching {
   expect_after, expect_status, shows, start_delayed, start_demo, status_text,
 }
@@ -77,6 +78,29 @@ test "a check goes on through a deletion that's taken back in time, or an unclos
 }
 
 // A file with no version is missing.
+test "a check that's rejected while an unclosed comment hides it is made again" with scenarios {
+  with_files("A.", "", () => {
+    checks = [`{"op":"check","id":1,"text":"A."}`, `{"op":"check","id":2,"text":"A."}`]
+    steps: List<exec.ScriptStep> = [
+      :read_until(checks[0]),
+      :sleep(1s),
+      :stdout(`{"id":1,"result":"rejected","message":"no"}` + "\n"),
+      :read_until(checks[1]),
+      :sleep(1s),
+      :stdout(`{"id":2,"result":"rejected","message":"no"}` + "\n"),
+      :read_to_end,
+    ]
+    Exec.register("prover", Script { steps })
+    _ = start_command("watch --checker prover a.v")
+    _ = tasks.sleep(500ms)
+    write_file("a.v", "(* A.")
+    expect_after(1500ms, ["state: waiting"])
+    write_file("a.v", "A.")
+    expect_verdict(start_command("wait"), 2s, 1, ["state: rejected", "reason: no"])
+    expect Exec.calls.size == 1 and Exec.stdin_of(0) == checks.join("\n") + "\n"
+  })
+}
+
 test "the checker works on nothing that's gone, and gives up nothing that may still be there" (
   saves: UpToSix<Save<Version?>>,
 ) with scenarios {

@@ -100,6 +100,28 @@ test "a checker that hangs during the delay is replaced, and the new one isn't h
   })
 }
 
+test "a delay that's longer than the timeout costs an idle checker nothing" with scenarios {
+  with_files("Let a = 1. Claim a < 9.", "", () => {
+    process = start_command("watch --demo --timeout 1s --rewind-delay 3s a.v")
+    expect_status(1s, ["state: complete"])
+    write_file("a.v", "Let a = 2. Claim a < 9.")
+    expect_rewind_after(process, 3s, 1)
+    expect_status(100ms, ["state: complete"])
+    expect not status_text().contains("restarts")
+  })
+}
+
+test "a statement that's added where an accepted one was deleted waits for the delay"
+    with scenarios {
+  with_delay("Let a = 1. Claim a < 9.", "", process => {
+    write_file("a.v", "Let a = 1.")
+    expect_after(3s, ["state: complete", "checked: 1 of 1"])
+    write_file("a.v", "Let a = 1. Claim a = 1.")
+    expect_rewind_after(process, 2s, 2)
+    expect_status(100ms, ["state: complete", "checked: 2 of 2"])
+  })
+}
+
 test "the delay runs from the last save that changed a statement" with scenarios {
   with_delay("Let a = 1. Claim a < 9.", "", process => {
     for value in [2, 3, 4] {
