@@ -4,6 +4,10 @@
 // new file at the name. Polling finds what that can't: a file that appears, a folder or a link
 // that's replaced, and a save from another machine.
 //
+// A function whose name begins with `notice` only records that a file has a save, and opens
+// nothing. It's `read_finished_saves` that reads the files, and nothing else changes
+// `Sources.files`.
+//
 // Saves that overlap, as those of "save all" do, are passed on as one. A mix of old and new files
 // would look like an edit that nobody made, and rewind the checker.
 import cli
@@ -38,7 +42,7 @@ fn Save.settled(now: MonotonicTime) -> Save {
 type Source {
   name: cli.File,
   watch_id: Int? = none,
-  // As it was at the last change that was noted, or just before the last read.
+  // As it was at the last change that was noticed, or just before the last read.
   stat: io.Stat?,
   has_read_failed: Bool = false,
   save: Save? = none,
@@ -70,7 +74,7 @@ pub fn Sources.open(names: [cli.File]) -> Sources {
     }
   }
 
-  // The first `refresh` reads every file that isn't open for writing.
+  // The first `read_finished_saves` reads every file that isn't open for writing.
   save = Save.settled(Clock.monotonic())
   files = names.map(name => File.being_written(name.text()))
   Sources { files, sources: names.map(name => Source { name, stat: stat_of(name), save }), watcher }
@@ -81,7 +85,7 @@ fn stat_of(name: cli.File) -> io.Stat? {
   io.stat(name.path()) catch _ { none }
 }
 
-// When `refresh` next has something to do, if no change comes before then.
+// When `read_finished_saves` next has something to do, if no change comes before then.
 pub fn Sources.wake_time(self) -> MonotonicTime {
   var earliest = @next_poll
   for source in @sources {
@@ -91,8 +95,8 @@ pub fn Sources.wake_time(self) -> MonotonicTime {
   earliest
 }
 
-// Waits for changes to pass to `note`. Canceling it loses nothing.
-pub fn Sources.wait(self) -> List<unix.Change> {
+// Waits for changes to pass to `notice_events`. Canceling it loses nothing.
+pub fn Sources.wait_for_events(self) -> List<unix.Change> {
   if @watcher is some(watcher) {
     match Watch.read(watcher) {
       :ok(changes) => return changes
@@ -105,18 +109,18 @@ pub fn Sources.wait(self) -> List<unix.Change> {
   []
 }
 
-pub fn Sources.note(edit self, changes: [unix.Change]) {
+pub fn Sources.notice_events(edit self, changes: [unix.Change]) {
   now = Clock.monotonic()
   for change in changes {
     for edit source in @sources {
       if source.watch_id == change.id or change.kind is :events_lost {
-        source.note(change.kind, now)
+        source.notice_event(change.kind, now)
       }
     }
   }
 }
 
-fn Source.note(edit self, kind: unix.ChangeKind, now: MonotonicTime) {
+fn Source.notice_event(edit self, kind: unix.ChangeKind, now: MonotonicTime) {
   is_open = match kind {
     :written => true
     :metadata_changed => @save?.is_open else false
@@ -132,25 +136,26 @@ fn Source.note(edit self, kind: unix.ChangeKind, now: MonotonicTime) {
 
 fn Source.fall_behind(edit self, now: MonotonicTime) { @behind_since = @behind_since else now }
 
-// Notes a change that no event has reported.
-fn Source.poll(edit self, now: MonotonicTime) {
-  if stat_of(@name) != @stat { @note(:metadata_changed, now) }
+// Notices a change that no event has reported.
+fn Source.notice_by_stat(edit self, now: MonotonicTime) {
+  if stat_of(@name) != @stat { @notice_event(:metadata_changed, now) }
 }
 
-// Notes every save so far that can be seen at all, without waiting for its event or the next poll.
-pub fn Sources.look_for_saves(edit self) {
+// Notices every save so far that can be seen at all, without waiting for its event or the next
+// poll.
+pub fn Sources.notice_all_saves(edit self) {
   claim @files == old @files
 
   for _ in 0..max_event_reads {
     // This cancels the read only if it has to wait. A time limit of 0 wouldn't let it start.
-    (_, changes) = tasks.race(() => {}, () => @wait())
+    (_, changes) = tasks.race(() => {}, () => @wait_for_events())
     if changes.is_empty() { break }
-    @note(changes)
+    @notice_events(changes)
   }
 
   now = Clock.monotonic()
   for edit source in @sources {
-    source.poll(now)
+    source.notice_by_stat(now)
 
     // A chmod may have mended it. This read needs no delay, which would hold back other saves.
     if source.has_read_failed and source.save is none {
@@ -160,7 +165,7 @@ pub fn Sources.look_for_saves(edit self) {
   }
 }
 
-// How many of `files`, from the first, have no save that's been noted and is yet to take effect.
+// How many of `files`, from the first, have no save that's been noticed and is yet to take effect.
 pub fn Sources.up_to_date_count(self) -> Size {
   claim result <= @sources.size
   claim every index, source in @sources[..result] {
@@ -175,7 +180,7 @@ pub fn Sources.up_to_date_count(self) -> Size {
   @sources.size
 }
 
-// Whether a save has been noted that `files` doesn't show yet, not even as being written.
+// Whether a save has been noticed that `files` doesn't show yet, not even as being written.
 pub fn Sources.is_behind(self) -> Bool { @sources.any(source => source.behind_since is not none) }
 
 // Whether each file that's known to be in the middle of a save stops the checking there.
@@ -186,33 +191,34 @@ pub spec fn Sources.shows_every_save(self) -> Bool {
 }
 
 // Reads the files whose saves are over. Returns whether `files` changed.
-pub fn Sources.refresh(edit self) -> Bool {
+pub fn Sources.read_finished_saves(edit self) -> Bool {
   claim result or @files == old @files
 
   // One file's new text is never put together with the old text of another that's being saved.
   claim if result { @shows_every_save() }
 
   now = Clock.monotonic()
-  if now >= @next_poll { @poll(now) }
+  if now >= @next_poll { @notice_by_polling(now) }
 
   for edit source in @sources {
     if now < (source.save?.next_look else continue) { continue }
 
     // The watch begins before the read, so that no write can come unseen between the two.
     if @watcher is some(watcher) { source.watch(watcher) }
-    source.look(now)
+    source.read_or_look_later(now)
   }
 
   if not @should_catch_up(now) { return false }
 
   // Another file's save may have begun, with no event or with one that's still on its way.
-  for edit source in @sources { source.poll(Clock.monotonic()) }
+  for edit source in @sources { source.notice_by_stat(Clock.monotonic()) }
   @should_catch_up(now) and @catch_up()
 }
 
-fn Source.look(edit self, now: MonotonicTime) {
+// Reads the file if its save is over, and otherwise sets the time to look again.
+fn Source.read_or_look_later(edit self, now: MonotonicTime) {
   // A file that has no events, or has had none until its watch, isn't quiet for that reason.
-  @poll(now)
+  @notice_by_stat(now)
   save = @save else panic("only a read ends a save")
   if @read_if_saved(save, now) is some(file) {
     @held_back = file
@@ -253,13 +259,17 @@ fn Sources.catch_up(edit self) -> Bool {
   has_changed
 }
 
-fn Sources.poll(edit self, now: MonotonicTime) {
+fn Sources.notice_by_polling(edit self, now: MonotonicTime) {
   @next_poll = now + poll_interval
   for edit source in @sources {
     if source.save is not none { continue }
 
     // A read that failed is tried again at every poll, until it works.
-    if source.has_read_failed { source.note(:created, now) } else { source.poll(now) }
+    if source.has_read_failed {
+      source.notice_event(:created, now)
+    } else {
+      source.notice_by_stat(now)
+    }
   }
 }
 

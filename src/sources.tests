@@ -23,12 +23,12 @@ fn Sources.versions_within(edit self, time: Duration) -> List<Text> {
   end = Clock.monotonic() + time
   var versions = List<Text>()
   while Clock.monotonic() < end {
-    if @refresh() {
+    if @read_finished_saves() {
       versions.push(@files[0].blocker?.message else document.texts(@files).join(" "))
     }
 
     time_left = max(min(@wake_time(), end) - Clock.monotonic(), 0s)
-    @note(tasks.limit_waits(time_left, () => @wait()))
+    @notice_events(tasks.limit_waits(time_left, () => @wait_for_events()))
   }
 
   versions
@@ -254,8 +254,8 @@ test "other files' saves hold one back for only a second, however they overlap" 
 
 // What the watcher does before it answers a `wait`.
 fn Sources.count_after_a_look(edit self) -> Size {
-  @look_for_saves()
-  _ = @refresh()
+  @notice_all_saves()
+  _ = @read_finished_saves()
   @up_to_date_count()
 }
 

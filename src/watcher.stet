@@ -155,7 +155,7 @@ fn Watcher.load_saves(edit self) {
   // The delay runs from the latest reading of the clock, and never from an earlier time.
   claim before RewindDelay.note(_, _, now) { last Clock.monotonic returned time and time == now }
 
-  if not @sources.refresh() { return }
+  if not @sources.read_finished_saves() { return }
   @session.load(document.texts(@sources.files), document.is_whole(@sources.files))
   @delay.note(@sources.files, Clock.monotonic())
   @show_status()
@@ -164,7 +164,7 @@ fn Watcher.load_saves(edit self) {
 fn Watcher.answer_waiters(edit self) {
   // Saves are looked for after the questions are read, so none from before a question is left out.
   claim before Sources.up_to_date_count(_) {
-    after Waiters.poll returned _ { Sources.look_for_saves returned _ }
+    after Waiters.poll returned _ { Sources.notice_all_saves returned _ }
   }
 
   claim before Goal.verdict(_, _, up_to_date, _) {
@@ -176,7 +176,7 @@ fn Watcher.answer_waiters(edit self) {
   goals = @waiters.poll()
   if goals.is_empty() { return }
 
-  @sources.look_for_saves()
+  @sources.notice_all_saves()
   @load_saves()
   up_to_date = @sources.up_to_date_count()
   for id, asked in goals {
@@ -194,11 +194,11 @@ fn Watcher.wait(edit self, signals: SignalQueue) -> unix.SignalKind? {
   time_left = max(wake_time - Clock.monotonic(), 0s)
   (_, changes, signal) = tasks.race(
     () => @checker.wait(),
-    () => tasks.limit_waits(time_left, () => @sources.wait()),
+    () => tasks.limit_waits(time_left, () => @sources.wait_for_events()),
     () => signals.next(),
   )
 
-  @sources.note(changes)
+  @sources.notice_events(changes)
   signal
 }
 
@@ -246,7 +246,7 @@ fn Watcher.may_rewind(edit self) -> Bool {
 
   // Otherwise the time has to be up, even after a look for saves, and none may be yet to count.
   claim if result and old @delay.duration != 0s {
-    Sources.look_for_saves returned _
+    Sources.notice_all_saves returned _
       and not @sources.is_behind()
       and (last Clock.monotonic returned now and now >= @delay.ends_at)
   }
@@ -255,7 +255,7 @@ fn Watcher.may_rewind(edit self) -> Bool {
   if @delay.is_running(Clock.monotonic()) { return false }
 
   // A save from the last moment may take the slip back, or start the time again.
-  @sources.look_for_saves()
+  @sources.notice_all_saves()
   @load_saves()
   not @sources.is_behind() and not @delay.is_running(Clock.monotonic())
 }
