@@ -4,9 +4,8 @@
 // new file at the name. Polling finds what that can't: a file that appears, a folder or a link
 // that's replaced, and a save from another machine.
 //
-// A function whose name begins with `notice` only records that a file has a save, and opens
-// nothing. It's `read_finished_saves` that reads the files, and nothing else changes
-// `Sources.files`.
+// A function whose name begins with `notice` only records that a file has a save. The files are
+// read by `read_finished_saves`, and nothing else changes `Sources.files`.
 //
 // Saves that overlap, as those of "save all" do, are passed on as one. A mix of old and new files
 // would look like an edit that nobody made, and rewind the checker.
@@ -35,8 +34,9 @@ const max_event_reads = 100
 // A change that hasn't been read yet. `is_open` is what the events suggest.
 data Save { last_change: MonotonicTime, next_look: MonotonicTime, is_open: Bool }
 
-fn Save.settled(now: MonotonicTime) -> Save {
-  Save { last_change: now - settle_time, next_look: now, is_open: false }
+// A save that counts as over at this time, unless the file changes again or is open.
+fn Save.over_at(time: MonotonicTime) -> Save {
+  Save { last_change: time - settle_time, next_look: time, is_open: false }
 }
 
 type Source {
@@ -75,7 +75,7 @@ pub fn Sources.open(names: [cli.File]) -> Sources {
   }
 
   // The first `read_finished_saves` reads every file that isn't open for writing.
-  save = Save.settled(Clock.monotonic())
+  save = Save.over_at(Clock.monotonic())
   files = names.map(name => File.being_written(name.text()))
   Sources { files, sources: names.map(name => Source { name, stat: stat_of(name), save }), watcher }
 }
@@ -123,10 +123,21 @@ pub fn Sources.notice_events(edit self, changes: [unix.Change]) {
 fn Source.notice_event(edit self, kind: unix.ChangeKind, now: MonotonicTime) {
   is_open = match kind {
     :written => true
-    :metadata_changed => @save?.is_open else false
+    :metadata_changed => @seems_open()
     else => false
   }
 
+  @notice_change(is_open, now)
+}
+
+// Notices a change that no event has reported. That says nothing new of whether the file is open.
+fn Source.notice_by_stat(edit self, now: MonotonicTime) {
+  if stat_of(@name) != @stat { @notice_change(@seems_open(), now) }
+}
+
+fn Source.seems_open(self) -> Bool { @save?.is_open else false }
+
+fn Source.notice_change(edit self, is_open: Bool, now: MonotonicTime) {
   // A stream of changes mustn't put off the look that marks the file as being written.
   next_look = @save?.next_look else (now + settle_time)
   if @save is none { @fall_behind(now) }
@@ -136,13 +147,24 @@ fn Source.notice_event(edit self, kind: unix.ChangeKind, now: MonotonicTime) {
 
 fn Source.fall_behind(edit self, now: MonotonicTime) { @behind_since = @behind_since else now }
 
-// Notices a change that no event has reported.
-fn Source.notice_by_stat(edit self, now: MonotonicTime) {
-  if stat_of(@name) != @stat { @notice_event(:metadata_changed, now) }
+// Counts a read that failed as a save that's over after `delay`, so that it's tried again. A file
+// may become readable with no change that can be seen.
+fn Source.notice_failed_read(edit self, now: MonotonicTime, delay: Duration) {
+  if not @has_read_failed or @save is not none { return }
+  @save = Save.over_at(now + delay)
+  @fall_behind(now)
 }
 
-// Notices every save so far that can be seen at all, without waiting for its event or the next
-// poll.
+fn Sources.notice_by_polling(edit self, now: MonotonicTime) {
+  @next_poll = now + poll_interval
+  for edit source in @sources {
+    if source.save is not none { continue }
+    source.notice_by_stat(now)
+    source.notice_failed_read(now, delay: settle_time)
+  }
+}
+
+// Notices every save so far that can be seen at all, without waiting for an event or the next poll.
 pub fn Sources.notice_all_saves(edit self) {
   claim @files == old @files
 
@@ -157,11 +179,8 @@ pub fn Sources.notice_all_saves(edit self) {
   for edit source in @sources {
     source.notice_by_stat(now)
 
-    // A chmod may have mended it. This read needs no delay, which would hold back other saves.
-    if source.has_read_failed and source.save is none {
-      source.save = Save.settled(now)
-      source.fall_behind(now)
-    }
+    // A delay here would hold back other files' saves at each call.
+    source.notice_failed_read(now, delay: 0s)
   }
 }
 
@@ -257,20 +276,6 @@ fn Sources.catch_up(edit self) -> Bool {
   }
 
   has_changed
-}
-
-fn Sources.notice_by_polling(edit self, now: MonotonicTime) {
-  @next_poll = now + poll_interval
-  for edit source in @sources {
-    if source.save is not none { continue }
-
-    // A read that failed is tried again at every poll, until it works.
-    if source.has_read_failed {
-      source.notice_event(:created, now)
-    } else {
-      source.notice_by_stat(now)
-    }
-  }
 }
 
 fn Source.watch(edit self, watcher: unix.Watcher) {
