@@ -8,6 +8,7 @@ import ./checker { Program }
 import ./goal
 import ./log_queue { Backlog, LogQueue }
 import ./mailbox { Question }
+import ./path_limits { default_state_folder }
 import ./places { Place }
 import ./stand_in
 import ./status_file { Location, StatusFile, WouldOverwrite }
@@ -61,7 +62,7 @@ WaitOptions is cli.Cli {
 const stop_signals: List<unix.SignalKind> = [:int, :term, :hup, :quit, :xcpu]
 
 fn state_location(state: cli.File?) -> Location {
-  folder: Path = if state is some(named) { named.path() } else { ".uptohere" }
+  folder: Path = if state is some(named) { named.path() } else { default_state_folder }
   Location { folder, may_be_link: state is not none }
 }
 

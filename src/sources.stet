@@ -15,7 +15,7 @@ import system
 import tasks
 import unix
 import ./document { File }
-import ./places
+import ./link_files
 
 // A save is often several steps, such as a rename, a write and a chmod.
 const settle_time = 50ms
@@ -316,10 +316,11 @@ fn Source.read_if_saved(edit self, save: Save, now: MonotonicTime) -> File? {
 // file.
 fn has_writer(path: Path) -> Bool? {
   if io.is_open_for_writing(path) is some(is_open) { return is_open }
-  for target in (places.paths_behind(path) catch _ { [] }) {
-    // This path leads where the user's does, and nothing is read by it.
-    return io.is_open_for_writing(system.any_path(target)) catch _ { continue }
+  file = link_files.spellings(path) catch _ { return none }
+  is_link_file_open(file.likely) catch _ {
+    is_link_file_open(try file.fallback) catch _ { none }
   }
-
-  none
 }
+
+// This path leads where the user's does, and nothing is read by it.
+fn is_link_file_open(spelling: Str) -> Bool? { io.is_open_for_writing(system.any_path(spelling)) }

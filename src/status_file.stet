@@ -3,7 +3,7 @@ import cli
 import io
 import system
 import tasks
-import ./places
+import ./same_file
 import ./status
 
 // Only a folder that the user named may be a link, since anyone may have made any other.
@@ -49,7 +49,7 @@ fn Location.refuse_link(self) {
 fn Location.refuse_if_watched(self, watched: [cli.File]) {
   for file in watched {
     // A file that can't be looked at is reported in the status instead.
-    is_status = places.are_same(file.path(), "{@folder}/status") catch _ { false }
+    is_status = same_file.are_same(file.path(), "{@folder}/status") catch _ { false }
     if is_status { fail WouldOverwrite { file } }
   }
 }
