@@ -1,14 +1,14 @@
 import ./session { session_after }
 
 // The first `count` answers of a checker that rejects only `wrong.`, or as many as it's asked for.
-fn first_answers(files: [File], count: Size) -> List<session.Verdict> {
-  var answers = List<session.Verdict>()
+fn first_answers(files: [File], count: Size) -> List<session.Judgment> {
+  var judgments = List<session.Judgment>()
   for text in document.texts(files).first_items(count) {
-    if text == "wrong." { return answers + [:rejected("no")] }
-    answers.push(:ok)
+    if text == "wrong." { return judgments + [:rejected("no")] }
+    judgments.push(:ok)
   }
 
-  answers
+  judgments
 }
 
 test "a goal has no verdict while a file in it or before it isn't up to date" {

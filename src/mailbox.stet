@@ -14,13 +14,13 @@ import ./places { Place }
 // With no file, it's about the whole proof.
 pub data Question is Json { file: Place? = none, line: Line? = none }
 
-pub type Answer =
+pub type Reply =
   | settled(Settled)
   | not_watched
   | unreadable  // The question is another user's, or from another version.
 
 pub data Settled { verdict: Verdict, status: Text }
-pub Answer is Json
+pub Reply is Json
 
 pub type Mailbox { pub readonly name: Text, folder: io.Folder }
 
@@ -112,9 +112,9 @@ pub fn Mailbox.question(self, id: Str) -> Question? {
   json.decode<Question>(try @line_in("{id}.question"))
 }
 
-pub fn Mailbox.reply(self, id: Str, answer: Answer) {
+pub fn Mailbox.reply(self, id: Str, reply: Reply) {
   name = "{id}.answer"
-  @folder.create_new(name, none).add("{json.encode(answer)}\n") catch e {
+  @folder.create_new(name, none).add("{json.encode(reply)}\n") catch e {
     @folder.remove(name, durable: false)
     fail e
   }
@@ -151,8 +151,8 @@ pub fn Mailbox.post(self, question: Question) -> Letter? {
 
 pub fn Mailbox.has(self, letter: Letter) -> Bool { @folder.exists("{letter.id}.question") }
 
-pub fn Mailbox.answer_to(self, letter: Letter) -> Answer? {
-  json.decode<Answer>(try @line_in("{letter.id}.answer"))
+pub fn Mailbox.reply_to(self, letter: Letter) -> Reply? {
+  json.decode<Reply>(try @line_in("{letter.id}.answer"))
 }
 
 pub fn Mailbox.withdraw(self, letter: Letter) { @discard(letter.id) }

@@ -18,10 +18,10 @@ test "a question is open until it has its own answer" {
   expect mailbox.unanswered().sorted() == [first.id, second.id].sorted()
   expect mailbox.question(first.id) == Question {}
 
-  answer = Answer.settled(Settled { verdict: :met, status: "state: complete\nchecked: 1 of 1\n" })
-  mailbox.reply(first.id, answer)
+  reply = Reply.settled(Settled { verdict: :met, status: "state: complete\nchecked: 1 of 1\n" })
+  mailbox.reply(first.id, reply)
   expect mailbox.unanswered() == [second.id]
-  expect mailbox.answer_to(first) == answer and mailbox.answer_to(second) is none
+  expect mailbox.reply_to(first) == reply and mailbox.reply_to(second) is none
 
   mailbox.withdraw(first)
   expect mailbox.folder.list_names() == ["{second.id}.question"]
@@ -31,8 +31,8 @@ test "a line that's half written isn't read" {
   mailbox = new_mailbox()
   letter = mailbox.posted()
   letter.file.resize(letter.file.size() - 1)
-  mailbox.folder.save("{letter.id}.answer", json.encode(Answer.unreadable))
-  expect mailbox.question(letter.id) is none and mailbox.answer_to(letter) is none
+  mailbox.folder.save("{letter.id}.answer", json.encode(Reply.unreadable))
+  expect mailbox.question(letter.id) is none and mailbox.reply_to(letter) is none
 }
 
 test "what a killed waiter left is cleared away" {

@@ -3,7 +3,7 @@ import io
 import sockets
 import system
 import unix
-import ./asking { NoAnswer }
+import ./asking { NoReply }
 import ./checker { Program }
 import ./goal
 import ./log_queue { Backlog, LogQueue }
@@ -111,18 +111,18 @@ fn wait(options: WaitOptions) -> u8 {
 
   location = state_location(options.state)
   question = Question { file: options.file.map(file => Place.of(file.path())), line: options.line }
-  answer = asking.ask(location, question, options.timeout else forever) catch e {
+  reply = asking.ask(location, question, options.timeout else forever) catch e {
     return match e {
-      NoAnswer(:no_watcher) =>
+      NoReply(:no_watcher) =>
         io.report(3, "uptohere: no watcher is running in {location.folder}, or it's suspended")
-      NoAnswer(:watcher_gone) =>
+      NoReply(:watcher_gone) =>
         io.report(3, "uptohere: the watcher ended or was suspended before it answered")
-      NoAnswer(:timed_out) => io.report(4, "uptohere: the time ran out before there was an answer")
+      NoReply(:timed_out) => io.report(4, "uptohere: the time ran out before there was an answer")
       else => io.report(3, "uptohere: can't ask the watcher: {e}")
     }
   }
 
-  match answer {
+  match reply {
     :settled(settled) => {
       io.write_stdout(settled.status) catch e { Log.line("uptohere: can't print the status: {e}") }
       if settled.verdict is :met { 0 } else { 1 }

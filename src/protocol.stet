@@ -1,6 +1,6 @@
 // The lines of JSON that the watcher and a checker exchange. README.md describes them.
 import json { Json }
-import ./session { Answer, Request, Verdict }
+import ./session { Answer, Request, Judgment }
 
 // What a checker reads. A cancel has no answer of its own.
 pub type Message = check(Check) | undo(Undo) | cancel(Cancel)
@@ -9,7 +9,7 @@ pub data Undo { id: Int, keep: Size }
 pub data Cancel { id: Int }
 pub Message is Json { tag = :member("op") }
 
-data Reply is Json { id: Int, result: Result, message: Text? = none }
+data AnswerLine is Json { id: Int, result: Result, message: Text? = none }
 type Result = ok | rejected | canceled
 
 pub fn request_line(request: Request) -> Text {
@@ -27,23 +27,23 @@ pub fn parse_message(line: [u8]) -> Message? { json.try_decode<Message>(try line
 
 pub fn answer_line(answer: Answer) -> Text {
   id = answer.id
-  reply = match answer.verdict {
-    :ok => Reply { id, result: :ok }
-    :rejected(message) => Reply { id, result: :rejected, message }
-    :canceled => Reply { id, result: :canceled }
+  fields = match answer.judgment {
+    :ok => AnswerLine { id, result: :ok }
+    :rejected(message) => AnswerLine { id, result: :rejected, message }
+    :canceled => AnswerLine { id, result: :canceled }
   }
 
-  "{json.encode(reply)}\n"
+  "{json.encode(fields)}\n"
 }
 
-// A message that was cut in the middle of a character mustn't hide its verdict.
+// A message that was cut in the middle of a character mustn't hide its judgment.
 pub fn parse_answer(line: [u8]) -> Answer? {
-  reply = try json.try_decode<Reply>(line.utf8_lossy())
-  verdict: Verdict = match reply.result {
+  fields = try json.try_decode<AnswerLine>(line.utf8_lossy())
+  judgment: Judgment = match fields.result {
     :ok => :ok
-    :rejected => :rejected(reply.message else "")
+    :rejected => :rejected(fields.message else "")
     :canceled => :canceled
   }
 
-  Answer { id: reply.id, verdict }
+  Answer { id: fields.id, judgment }
 }

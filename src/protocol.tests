@@ -6,8 +6,8 @@ test "requests are written as README.md shows them" {
 }
 
 test "an answer needs an id and a known result" {
-  expect parse_answer(`{"result": "ok", "id": 4, "ms": 3}`) == Answer { id: 4, verdict: :ok }
-  expect parse_answer(`{"id":4,"result":"rejected"}`) == Answer { id: 4, verdict: :rejected("") }
+  expect parse_answer(`{"result": "ok", "id": 4, "ms": 3}`) == Answer { id: 4, judgment: :ok }
+  expect parse_answer(`{"id":4,"result":"rejected"}`) == Answer { id: 4, judgment: :rejected("") }
   expect parse_answer(each("", "ok", `{"id":4}`, `{"result":"ok"}`, `{"id":4,"result":"OK"}`))
     is none
 }

@@ -9,8 +9,8 @@ pub type Action =
 
 pub data Request { id: Int, action: Action }
 
-pub type Verdict = ok | rejected(message: Text) | canceled
-pub data Answer { id: Int, verdict: Verdict }
+pub type Judgment = ok | rejected(message: Text) | canceled
+pub data Answer { id: Int, judgment: Judgment }
 
 // `stale` is an answer to no open request, or about text that has been replaced. `nonsense` is one
 // that the protocol rules out, after which nobody knows what the checker holds.
@@ -226,8 +226,8 @@ pub spec fn Session.subject_of(self, answer: Answer) -> Text? {
 }
 
 // Whether the protocol lets a checker give this answer.
-pub spec fn Pending.allows(self, verdict: Verdict) -> Bool {
-  match verdict {
+pub spec fn Pending.allows(self, judgment: Judgment) -> Bool {
+  match judgment {
     :ok => true
     :rejected(_) => @request.action is :check(_)
     :canceled => @request.action is :check(_) and @is_canceled
@@ -238,7 +238,7 @@ pub fn Session.receive(edit self, answer: Answer) -> Outcome {
   claim @statements == old @statements
 
   // Only an `ok` to the open check adds to what's accepted, and it adds the text that was sent.
-  claim if answer.verdict is :ok and (old self).subject_of(answer) is some(text) {
+  claim if answer.judgment is :ok and (old self).subject_of(answer) is some(text) {
     @held == old @held + 1
       and @accepted[old @held] == text
       and @accepted
@@ -251,7 +251,7 @@ pub fn Session.receive(edit self, answer: Answer) -> Outcome {
 
   // An answer about anything but the statement that's now next neither marks nor blames.
   claim if (old self).subject_of(answer) is some(text) and (old self).is_next(text) {
-    match answer.verdict {
+    match answer.judgment {
       :ok => @checked == max(old @checked, @held) and @obstacle == old @obstacle
       // A rejection is shown, in the checker's words and at the statement that it's about.
       :rejected(message) if (old self).wanted_check() is not none => {
@@ -270,7 +270,7 @@ pub fn Session.receive(edit self, answer: Answer) -> Outcome {
 
   // The open request's own answer frees the checker for the next one, if the protocol allows it.
   claim if old @pending is some(open) and open.request.id == answer.id {
-    if open.allows(answer.verdict) {
+    if open.allows(answer.judgment) {
       result != :nonsense and @pending is none
     } else {
       result == :nonsense and identical(self, old self)
@@ -285,7 +285,7 @@ pub fn Session.receive(edit self, answer: Answer) -> Outcome {
   }
 
   claim every place: Int {
-    if @suspects.has(place) or place < old @held or (place > old @held and answer.verdict is :ok) {
+    if @suspects.has(place) or place < old @held or (place > old @held and answer.judgment is :ok) {
       @suspects.get(place) == (old @suspects).get(place)
     }
   }
@@ -293,18 +293,18 @@ pub fn Session.receive(edit self, answer: Answer) -> Outcome {
   open = copy (@pending else return :stale)
   if open.request.id != answer.id { return :stale }
   :check(text) = open.request.action else {
-    if answer.verdict is not :ok { return :nonsense }
+    if answer.judgment is not :ok { return :nonsense }
     @pending = none
     return :taken
   }
 
-  if answer.verdict is :canceled and not open.is_canceled { return :nonsense }
+  if answer.judgment is :canceled and not open.is_canceled { return :nonsense }
   is_current = @is_next(text)
   @pending = none
 
   // Whatever the answer is, the losses here are no longer in a row.
   @suspects.swap_remove(@held)
-  match answer.verdict {
+  match answer.judgment {
     :ok => {
       // Even a replaced statement is on the checker's stack now, and will have to be undone.
       if @held == @accepted.size {

@@ -11,17 +11,17 @@ fn loaded(statements: List<Text>) -> Session {
 
 fn Session.send(edit self) -> Action? { @next_request()?.action }
 
-fn Session.reply(edit self, verdict: Verdict) -> Outcome {
-  @receive(Answer { id: @last_id, verdict })
+fn Session.reply(edit self, judgment: Judgment) -> Outcome {
+  @receive(Answer { id: @last_id, judgment })
 }
 
 // A session on these files, whose first requests have had these answers.
-pub fn session_after(files: [File], verdicts: [Verdict]) -> Session {
+pub fn session_after(files: [File], judgments: [Judgment]) -> Session {
   var session = Session.new()
   session.load(document.texts(files), document.is_whole(files))
-  for verdict in verdicts {
+  for judgment in judgments {
     expect session.send() is not none
-    _ = session.reply(verdict)
+    _ = session.reply(judgment)
   }
 
   session
@@ -119,7 +119,7 @@ test "a rejected statement waits until it, or one before it, changes" {
 test "an answer with the wrong id is ignored, and an impossible one is reported" {
   var session = loaded(["a"])
   _ = session.send()
-  expect session.receive(Answer { id: 7, verdict: :ok }) == :stale and session.checked == 0
+  expect session.receive(Answer { id: 7, judgment: :ok }) == :stale and session.checked == 0
   expect session.reply(:canceled) == :nonsense
   expect session.reply(:ok) == :taken and session.reply(:ok) == :stale
   session.save(["b"])
@@ -275,10 +275,10 @@ type Model { stack: List<Text> = [], history: Set<List<Text>> = Set(), inbox: Re
 
 fn Model.answer(edit self, edit session: Session) {
   request = @inbox.take() else return
-  var verdict = Verdict.ok
+  var judgment = Judgment.ok
   match request.action {
     :check("hang") => return @crash(edit session)
-    :check("wrong") => verdict = :rejected("no")
+    :check("wrong") => judgment = :rejected("no")
     :check(text) => {
       @stack.push(text)
       @history.add(@stack)
@@ -289,7 +289,7 @@ fn Model.answer(edit self, edit session: Session) {
     }
   }
 
-  expect session.receive(Answer { id: request.id, verdict }) != :nonsense
+  expect session.receive(Answer { id: request.id, judgment }) != :nonsense
 }
 
 fn Model.crash(edit self, edit session: Session) {
@@ -327,7 +327,7 @@ test "marks are only ever for stacks that a checker had, and it ends up at the f
       :answer => checker.answer(edit session)
       :obey_cancel => if session.next_cancel() is some(id) {
         checker.inbox = none
-        expect session.receive(Answer { id, verdict: :canceled }) == :stale
+        expect session.receive(Answer { id, judgment: :canceled }) == :stale
       }
       :crash => {
         crashes += 1

@@ -6,7 +6,7 @@ import system
 import tasks
 import ./arithmetic { Theory }
 import ./protocol { Check, Message }
-import ./session { Answer, Verdict }
+import ./session { Answer, Judgment }
 
 type StandIn { theory: Theory, lines: streams.LineReader }
 
@@ -15,8 +15,8 @@ pub fn serve() {
   var stand_in = StandIn { theory: Theory.new(), lines: streams.LineReader.new(system.no_limit) }
   while stand_in.next_message() is some(message) {
     answer = match message {
-      :check(check) => Answer { id: check.id, verdict: stand_in.check(check) }
-      :undo(undo) => Answer { id: undo.id, verdict: stand_in.undo(undo.keep) }
+      :check(check) => Answer { id: check.id, judgment: stand_in.check(check) }
+      :undo(undo) => Answer { id: undo.id, judgment: stand_in.undo(undo.keep) }
       :cancel(_) => continue  // It crossed with the answer.
     }
 
@@ -29,11 +29,11 @@ fn StandIn.next_message(edit self) -> Message? {
   protocol.parse_message(@lines.line()) else fail error.other("that line isn't a request")
 }
 
-fn StandIn.undo(edit self, keep: Size) -> Verdict {
+fn StandIn.undo(edit self, keep: Size) -> Judgment {
   if @theory.undo(keep) { :ok } else { :rejected("there aren't {keep} statements") }
 }
 
-fn StandIn.check(edit self, check: Check) -> Verdict {
+fn StandIn.check(edit self, check: Check) -> Judgment {
   step = @theory.check(check.text) catch e { return :rejected(e.message) }
   match step.effect {
     :nothing => {}

@@ -3,7 +3,7 @@ import cli
 import io
 import tasks
 import ./goal { Goal, Verdict }
-import ./mailbox { Answer, Mailbox, Settled }
+import ./mailbox { Reply, Mailbox, Settled }
 import ./places { Place }
 
 const poll_interval = 100ms
@@ -100,8 +100,8 @@ pub fn Waiters.reply(self, id: Str, verdict: Verdict, status: Str) {
 }
 
 // If this fails, the question is still open at the next poll.
-fn Waiters.send(self, id: Str, answer: Answer) {
+fn Waiters.send(self, id: Str, reply: Reply) {
   if @served is some(served) {
-    served.mailbox.reply(id, answer) catch _ {}
+    served.mailbox.reply(id, reply) catch _ {}
   }
 }

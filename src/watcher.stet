@@ -141,7 +141,7 @@ fn Watcher.keep_in_step(edit self, signals: SignalQueue) {
   @waiters.serve(@status_file.folder())
   while not tasks.is_canceled() {
     @load_saves()
-    if Clock.monotonic() >= @waiters.next_poll { @answer_waiters() }
+    if Clock.monotonic() >= @waiters.next_poll { @reply_to_waiters() }
     @send_requests()
     if Clock.monotonic() >= @status_time() { @show_status() }
     signal = @time_checker(@wait(signals), signals)
@@ -161,7 +161,7 @@ fn Watcher.load_saves(edit self) {
   @show_status()
 }
 
-fn Watcher.answer_waiters(edit self) {
+fn Watcher.reply_to_waiters(edit self) {
   // Saves are looked for after the questions are read, so none from before a question is left out.
   claim before Sources.up_to_date_count(_) {
     after Waiters.poll returned _ { Sources.notice_all_saves returned _ }

@@ -5,7 +5,7 @@ import system
 import tasks
 import server/scenarios { start_command }
 import /src/protocol
-import /src/session { Answer, Verdict }
+import /src/session { Answer, Judgment }
 import ./watching { expect_after }
 
 // A checker that takes its time and ignores cancels. It adds a line to the file `requests` for each
@@ -13,12 +13,12 @@ import ./watching { expect_after }
 pub fn recording_checker() {
   var stack = List<Text>(), lines = streams.LineReader.new(system.no_limit)
   while lines.next(() => io.read_stdin_chunk()) {
-    var verdict = Verdict.ok
+    var judgment = Judgment.ok
     id = match protocol.parse_message(lines.line()) else panic("it's sent only requests") {
       :check(check) => {
         io.append_lines("requests", "check {check.text}\n")
         _ = tasks.sleep(300ms)
-        if check.text == "wrong." { verdict = :rejected("no") } else { stack.push(check.text) }
+        if check.text == "wrong." { judgment = :rejected("no") } else { stack.push(check.text) }
         check.id
       }
       :undo(undo) => {
@@ -30,7 +30,7 @@ pub fn recording_checker() {
     }
 
     io.append_lines("stacks", "{stack.join(" ")}\n")
-    io.write_stdout(protocol.answer_line(Answer { id, verdict }))
+    io.write_stdout(protocol.answer_line(Answer { id, judgment }))
   }
 }
 
@@ -48,9 +48,9 @@ pub fn timing_checker() {
         io.save("working_on", "{check.text} {check.id}")
         continue
       }
-      :check(check) => Answer { id: check.id, verdict: :ok }
-      :undo(undo) => Answer { id: undo.id, verdict: :ok }
-      :cancel(cancel) => Answer { id: cancel.id, verdict: :canceled }
+      :check(check) => Answer { id: check.id, judgment: :ok }
+      :undo(undo) => Answer { id: undo.id, judgment: :ok }
+      :cancel(cancel) => Answer { id: cancel.id, judgment: :canceled }
     }
 
     io.remove("working_on")
