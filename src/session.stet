@@ -2,6 +2,7 @@
 //
 // The checker is a stack of statements. It's asked one thing at a time, and only a request that's
 // about to be sent changes what the session expects it to hold.
+import ./document { File }
 
 pub type Action =
   | check(Text)       // Push this statement, if it's right.
@@ -60,8 +61,15 @@ pub fn Session.new() -> Session {
   Session {}
 }
 
-// Takes the statements of the files as they are now.
-pub fn Session.load(edit self, take statements: List<Text>, is_whole: Bool) {
+// Takes the files as they are now.
+pub fn Session.load_files(edit self, files: [File]) {
+  claim @statements == document.checkable(files)
+  claim @is_whole == every file in files { file.blocker is none }
+
+  @load(document.texts(files), document.is_whole(files))
+}
+
+fn Session.load(edit self, take statements: List<Text>, is_whole: Bool) {
   claim identical(self, Session {
     ..old self,
     statements: old statements,

@@ -1,5 +1,3 @@
-import ./document { File }
-
 // Takes a proof with nothing missing or unfinished.
 fn Session.save(edit self, statements: List<Text>) { @load(statements, is_whole: true) }
 
@@ -18,7 +16,7 @@ fn Session.reply(edit self, judgment: Judgment) -> Outcome {
 // A session on these files, whose first requests have had these answers.
 pub fn session_after(files: [File], judgments: [Judgment]) -> Session {
   var session = Session.new()
-  session.load(document.texts(files), document.is_whole(files))
+  session.load_files(files)
   for judgment in judgments {
     expect session.send() is not none
     _ = session.reply(judgment)

@@ -128,7 +128,7 @@ fn Watcher.work_between_suspensions(edit self, files: [cli.File]) {
 
     // What was read may be hours old, so nothing is marked until it has been read again.
     @sources = Sources.open(files)
-    @session.load(document.texts(@sources.files), document.is_whole(@sources.files))
+    @session.load_files(@sources.files)
   }
 }
 
@@ -156,7 +156,7 @@ fn Watcher.load_saves(edit self) {
   claim before RewindDelay.note(_, _, now) { last Clock.monotonic returned time and time == now }
 
   if not @sources.read_finished_saves() { return }
-  @session.load(document.texts(@sources.files), document.is_whole(@sources.files))
+  @session.load_files(@sources.files)
   @delay.note(@sources.files, Clock.monotonic())
   @show_status()
 }
