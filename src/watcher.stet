@@ -27,6 +27,8 @@ const status_interval = 50ms
 // How often to try again a status that couldn't be written, or was removed or replaced.
 const refresh_interval = 1s
 
+type Rewind = allowed | held_off
+
 type Watcher {
   sources: Sources,
   session: Session,
@@ -36,7 +38,7 @@ type Watcher {
   restarts: Int = 0,
   status_file: StatusFile,
   waiters: Waiters,
-  shown_at: MonotonicTime = MonotonicTime.distant_past(),
+  published_at: MonotonicTime = MonotonicTime.distant_past(),
   is_status_stale: Bool = true,
   logged: Summary? = none,
 }
@@ -103,11 +105,12 @@ pub fn run(options: Options, take status_file: StatusFile) {
 }
 
 fn Watcher.stop(edit self) {
-  as_cleanup(() => @show_stopped())
+  as_cleanup(() => @publish_stopped())
   @checker.shut_down()
 }
 
-fn Watcher.show_stopped(edit self) {
+// Takes the marks away, and closes the mailbox so that every waiter gives up.
+fn Watcher.publish_stopped(edit self) {
   @status_file.show(status.stopped)
   @waiters.close(@status_file.folder())
 }
@@ -123,7 +126,7 @@ fn Watcher.work_between_suspensions(edit self, files: [cli.File]) {
 
     // The signal isn't being caught now, so it does whatever it would have done. The first process
     // of a container can't be suspended.
-    @show_stopped()
+    @publish_stopped()
     if Process.pid() > 1 { _ = ProcessControl.signal(Process.pid(), :tstp) }
 
     // What was read may be hours old, so nothing is marked until it has been read again.
@@ -138,12 +141,12 @@ fn Watcher.keep_in_step(edit self, signals: SignalQueue) {
   proved require @session.statements.is_empty()
 
   // The first read may take longer than a waiter allows for a watcher to start.
-  @waiters.serve(@status_file.folder())
+  @keep_mailbox_open()
   while not tasks.is_canceled() {
-    @load_saves()
+    @read_and_publish_saves()
     if Clock.monotonic() >= @waiters.next_poll { @reply_to_waiters() }
     @send_requests()
-    if Clock.monotonic() >= @status_time() { @show_status() }
+    if Clock.monotonic() >= @publish_time() { @publish() }
     signal = @time_checker(@wait(signals), signals)
     while @checker.next_event() is some(event) { @handle(event) }
     if signal == :tstp { return }
@@ -151,14 +154,14 @@ fn Watcher.keep_in_step(edit self, signals: SignalQueue) {
 }
 
 // Marks on text that has changed are taken back at once.
-fn Watcher.load_saves(edit self) {
+fn Watcher.read_and_publish_saves(edit self) {
   // The delay runs from the latest reading of the clock, and never from an earlier time.
   claim before RewindDelay.note(_, _, now) { last Clock.monotonic returned time and time == now }
 
   if not @sources.read_finished_saves() { return }
   @session.load_files(@sources.files)
   @delay.note(@sources.files, Clock.monotonic())
-  @show_status()
+  @publish()
 }
 
 fn Watcher.reply_to_waiters(edit self) {
@@ -177,20 +180,20 @@ fn Watcher.reply_to_waiters(edit self) {
   if goals.is_empty() { return }
 
   @sources.notice_all_saves()
-  @load_saves()
+  @read_and_publish_saves()
   up_to_date = @sources.up_to_date_count()
   for id, asked in goals {
     verdict = asked.verdict(@sources.files, up_to_date, @session) else continue
 
     // A script that reads the status next mustn't find an older one than it has just been given.
-    if @is_status_stale { @show_status() }
+    if @is_status_stale { @publish() }
     @waiters.reply(id, verdict, status.render(@sources.files, @session, @checker_name, @restarts))
   }
 }
 
 fn Watcher.wait(edit self, signals: SignalQueue) -> unix.SignalKind? {
   checker_time = min(@checker.wake_time(@session.has_work()), @delay.wake_time(Clock.monotonic()))
-  wake_time = min(min(@status_time(), @sources.wake_time()), min(checker_time, @waiters.next_poll))
+  wake_time = min(min(@publish_time(), @sources.wake_time()), min(checker_time, @waiters.next_poll))
   time_left = max(wake_time - Clock.monotonic(), 0s)
   (_, changes, signal) = tasks.race(
     () => @checker.wait(),
@@ -223,15 +226,15 @@ fn Watcher.time_checker(
 }
 
 fn Watcher.send_requests(edit self) {
-  claim before Checker.cancel(_, _) { last Watcher.may_rewind returned true }
+  claim before Checker.cancel(_, _) { last Watcher.catch_up_for_rewind returned :allowed }
   claim before Checker.send(_, request) {
-    request.action is :check(_) or last Watcher.may_rewind returned true
+    request.action is :check(_) or last Watcher.catch_up_for_rewind returned :allowed
   }
 
   // Nothing else is held off.
-  claim if not (old @session).needs_rewind() { Watcher.may_rewind never called }
+  claim if not (old @session).needs_rewind() { Watcher.catch_up_for_rewind never called }
 
-  if @session.needs_rewind() and not @may_rewind() { return }
+  if @session.needs_rewind() and @catch_up_for_rewind() is :held_off { return }
   if @session.next_cancel() is some(id) { @checker.cancel(id) }
   if @checker.is_ready() and @session.next_request() is some(request) {
     if request.action is :undo(keep) { Log.line("rewinding to before statement {keep + 1}") }
@@ -240,24 +243,25 @@ fn Watcher.send_requests(edit self) {
   }
 }
 
-fn Watcher.may_rewind(edit self) -> Bool {
+// Once the delay is up, reads and publishes the latest saves, since they may take the slip back or
+// start the time again. Returns whether an undo or a cancel may go out after that.
+fn Watcher.catch_up_for_rewind(edit self) -> Rewind {
   // With no delay, nothing is held off, and nothing else is done differently.
-  claim if old @delay.duration == 0s { result and identical(self, old self) }
+  claim if old @delay.duration == 0s { result is :allowed and identical(self, old self) }
 
   // Otherwise the time has to be up, even after a look for saves, and none may be yet to count.
-  claim if result and old @delay.duration != 0s {
+  claim if result is :allowed and old @delay.duration != 0s {
     Sources.notice_all_saves returned _
       and not @sources.is_behind()
       and (last Clock.monotonic returned now and now >= @delay.ends_at)
   }
 
-  if @delay.is_off() { return true }
-  if @delay.is_running(Clock.monotonic()) { return false }
+  if @delay.is_off() { return :allowed }
+  if @delay.is_running(Clock.monotonic()) { return :held_off }
 
-  // A save from the last moment may take the slip back, or start the time again.
   @sources.notice_all_saves()
-  @load_saves()
-  not @sources.is_behind() and not @delay.is_running(Clock.monotonic())
+  @read_and_publish_saves()
+  if @sources.is_behind() or @delay.is_running(Clock.monotonic()) { :held_off } else { :allowed }
 }
 
 fn Watcher.handle(edit self, event: checker.Event) {
@@ -281,16 +285,24 @@ fn Watcher.lose_checker(edit self, cause: Str) {
   @restarts += 1
 }
 
-fn Watcher.status_time(self) -> MonotonicTime {
-  @shown_at + (if @is_status_stale { status_interval } else { refresh_interval })
+fn Watcher.publish_time(self) -> MonotonicTime {
+  @published_at + (if @is_status_stale { status_interval } else { refresh_interval })
 }
 
-fn Watcher.show_status(edit self) {
+// Brings all that others can see up to date: the status file, the mailbox and the log.
+fn Watcher.publish(edit self) {
   @status_file.show(status.render(@sources.files, @session, @checker_name, @restarts))
-  @waiters.serve(@status_file.folder())
-  @shown_at = Clock.monotonic()
-  @is_status_stale = false
 
+  // Writing the status puts back a state folder that was removed. Waiters expect its mailbox too.
+  @keep_mailbox_open()
+  @published_at = Clock.monotonic()
+  @is_status_stale = false
+  @log_new_summary()
+}
+
+fn Watcher.keep_mailbox_open(edit self) { @waiters.serve(@status_file.folder()) }
+
+fn Watcher.log_new_summary(edit self) {
   summary = status.summarize(@sources.files, @session)
   if summary.state is not :checking and @logged != summary {
     Log.line("{system.unquoted_line(summary.headline())}")
