@@ -27,6 +27,9 @@ const status_interval = 50ms
 // How often to try again a status that couldn't be written, or was removed or replaced.
 const refresh_interval = 1s
 
+// Whether the watcher has been paused since it last looked, or is about to be.
+type Pause = not_paused(until: MonotonicTime) | ctrl_z | resumed
+
 type Rewind = allowed | held_off
 
 type Watcher {
@@ -140,6 +143,12 @@ fn Watcher.keep_in_step(edit self, signals: SignalQueue) {
   // Nobody was watching until now, so only what's read from here on may be marked.
   proved require @session.statements.is_empty()
 
+  // Time counts against the checker only up to a reading of the clock with no pause before it.
+  claim before Checker.count_time(_, now) {
+    (last look_for_pause returned :not_paused(until) and until == now)
+      and (last Clock.monotonic returned time and time == now)
+  }
+
   // The first read may take longer than a waiter allows for a watcher to start.
   @keep_mailbox_open()
   while not tasks.is_canceled() {
@@ -147,9 +156,12 @@ fn Watcher.keep_in_step(edit self, signals: SignalQueue) {
     if Clock.monotonic() >= @waiters.next_poll { @reply_to_waiters() }
     @send_requests()
     if Clock.monotonic() >= @publish_time() { @publish() }
-    signal = @time_checker(@wait(signals), signals)
+
+    heard = @wait(signals)
+    pause = look_for_pause(heard, signals)
+    if pause is :not_paused(until) { @checker.count_time(until) } else { @checker.pause_time() }
     while @checker.next_event() is some(event) { @handle(event) }
-    if signal == :tstp { return }
+    if pause is :ctrl_z { return }
   }
 }
 
@@ -191,6 +203,7 @@ fn Watcher.reply_to_waiters(edit self) {
   }
 }
 
+// Waits until there's something to do. Returns the signal that it heard meanwhile, if any.
 fn Watcher.wait(edit self, signals: SignalQueue) -> unix.SignalKind? {
   checker_time = min(@checker.wake_time(@session.has_work()), @delay.wake_time(Clock.monotonic()))
   wake_time = min(min(@publish_time(), @sources.wake_time()), min(checker_time, @waiters.next_poll))
@@ -205,24 +218,21 @@ fn Watcher.wait(edit self, signals: SignalQueue) -> unix.SignalKind? {
   signal
 }
 
-// Counts the time that has passed against the checker, unless a signal says that the watcher has
-// been paused or is about to be. Returns that signal, which `heard` may already be.
-fn Watcher.time_checker(
-  edit self,
-  heard: unix.SignalKind?,
-  signals: SignalQueue,
-) -> unix.SignalKind? {
+// Looks for SIGTSTP and SIGCONT, unless one has already been `heard`.
+fn look_for_pause(heard: unix.SignalKind?, signals: SignalQueue) -> Pause {
   // A pause that ended before `now` has left its SIGCONT, so the signals are looked at afterward.
-  claim before Checker.count_time(_, now) {
+  claim if result is :not_paused(until) {
     heard is none
-      and (last Clock.monotonic returned time and time == now)
+      and (last Clock.monotonic returned time and time == until)
       and after Clock.monotonic returned _ { SignalQueue.next returned none }
   }
 
   now = Clock.monotonic()
-  signal = heard else signals.next(wait: 0s)
-  if signal is none { @checker.count_time(now) } else { @checker.pause_time() }
-  signal
+  match heard else signals.next(wait: 0s) {
+    none => :not_paused(now)
+    some(:tstp) => :ctrl_z
+    some(_) => :resumed
+  }
 }
 
 fn Watcher.send_requests(edit self) {
