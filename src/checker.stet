@@ -30,6 +30,12 @@ const max_answer_bytes = 64 << 20
 const max_logged_lines = 100
 const max_logged_chars = 1000
 
+// The most that a character takes in UTF-8.
+const max_char_bytes = 4
+
+// A log line quotes any text that's put in it, and keeps only this much of it. That's Stet's limit.
+const log_quote_bytes = 1000
+
 // There's never more than one child, so it always has this key.
 const key = 0
 
@@ -144,40 +150,49 @@ fn Checker.start(edit self) {
 // Moves bytes until there may be an event. Canceling it loses nothing.
 pub fn Checker.wait(edit self) { @process.wait() }
 
+// Goes through what `wait` has gathered, as far as the next event.
 pub fn Checker.next_event(edit self) -> Event? {
   loop {
-    if @phase is :idle | :busy(_) {
-      has_line = @lines.next_from_buffer(edit @unread, false) catch _ {
-        @give_up()
-        return :lost("it wrote a line of over 64 MiB")
-      }
-
-      if has_line {
-        if protocol.parse_answer(@lines.line()) is some(answer) { return :answer(answer) }
-        @log_chatter()
-        continue
-      }
-    }
-
+    if @read_to_next_answer() is some(event) { return event }
     match @process.next() else break {
       :output(_, bytes) => if @phase is not :stopping { @unread.extend(bytes) }
       :error(_, bytes) => Backlog.pass_on(bytes)
-      :exited(_, result) => {
-        was_expected = @phase is :stopping
-        @phase = :off(Clock.monotonic() + restart_delay)
-        if not was_expected { return :lost(describe(result.status)) }
-      }
+      :exited(_, result) => if @handle_exit(result.status) is some(loss) { return loss }
       :writable(_) => {}
     }
   }
 
   // This comes last, so that an answer that arrived while the watcher was held up still counts.
-  if @phase is :busy(time) and time.is_up() {
-    @give_up()
-    return :lost("it gave no answer in {@timeout}")
-  }
+  @give_up_if_late()
+}
 
-  none
+// Takes whole lines from `unread`, and logs those that aren't answers. A line that's too long loses
+// the checker.
+fn Checker.read_to_next_answer(edit self) -> Event? {
+  if @phase is :off(_) | :stopping { return none }
+  loop {
+    has_line = @lines.next_from_buffer(edit @unread, false) catch _ {
+      @give_up()
+      return :lost("it wrote a line of over 64 MiB")
+    }
+
+    if not has_line { return none }
+    if protocol.parse_answer(@lines.line()) is some(answer) { return :answer(answer) }
+    @log_chatter()
+  }
+}
+
+// A checker that was being stopped has been reported as lost already.
+fn Checker.handle_exit(edit self, status: exec.ExitStatus) -> Event? {
+  was_expected = @phase is :stopping
+  @phase = :off(Clock.monotonic() + restart_delay)
+  if was_expected { none } else { :lost(describe(status)) }
+}
+
+fn Checker.give_up_if_late(edit self) -> Event? {
+  if not (@phase is :busy(time) and time.is_up()) { return none }
+  @give_up()
+  :lost("it gave no answer in {@timeout}")
 }
 
 fn Checker.log_chatter(edit self) {
@@ -190,13 +205,14 @@ fn Checker.log_chatter(edit self) {
 }
 
 fn chatter_line(line: Str) -> LogLine {
+  // A line may be huge, so only as much as could be kept is split into characters.
+  chars = line.first_bytes(max_logged_chars * max_char_bytes).char_list()
   var text = ""
-  for char in line.first_bytes(max_logged_chars * 4).char_list().first_items(max_logged_chars) {
-    text.push_char(char)
-  }
+  for char in chars.first_items(max_logged_chars) { text.push_char(char) }
 
-  // The log's own quoting keeps only 1,000 bytes, which may be far fewer characters.
-  if text.size <= 1000 { return "the checker said: {text}" }
+  if text.size <= log_quote_bytes { return "the checker said: {text}" }
+
+  // The log's own quoting would cut it to fewer characters than are promised.
   "the checker said: {system.unquoted_line(text).quoted(system.no_limit)}"
 }
 
@@ -211,7 +227,9 @@ pub fn Checker.shut_down(edit self) {
   @give_up()
   while not @process.is_empty() {
     tasks.uncanceled(forever, () => @wait())
-    _ = @next_event()
+    while @process.next() is some(event) {
+      if event is :error(_, bytes) { Backlog.pass_on(bytes) }
+    }
   }
 }
 
