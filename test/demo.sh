@@ -1,15 +1,17 @@
 #!/bin/sh
-# Checks the proof in demo/, and then makes it false.
+# Runs the example in README.md as it's printed, which checks the proof in demo/ and makes it false.
 set -eu
 . "$(dirname "$0")/helpers.sh"
 
+readme=$(dirname "$0")/../README.md
 mkdir demo
 cp "$(dirname "$0")"/../demo/*.v demo
-start --demo --timeout 5s demo/definitions.v demo/theorems.v
+start $(sed -n 's/^    uptohere watch //p' "$readme")
 gives 0; printed 'checked: 8 of 8'
 
-sed -i 's/Let c = 5/Let c = 6/' demo/definitions.v
+grep '^    sed -i' "$readme" | sh
 gives 1
 printed 'state: rejected' 'checked: 5 of 8' 'frontier: demo/definitions.v:6:10' \
   'next: demo/theorems.v:2:1' "reason: 25 isn't equal to 36"
+test "$(cat out)" = "$(sed -n '/^    state:/,/^$/s/^    //p' "$readme")"
 test "$(grep '^rewinding' log)" = 'rewinding to before statement 5'
